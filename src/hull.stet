@@ -1,14 +1,20 @@
-// How the hull floats in still sea water.
+// How the hull floats and bends in still sea water.
 //
 // A box's buoyancy per meter is proportional to its depth, so it changes in a straight line from
 // stern to bow. Just one such line carries the ship's weight at the place where that weight acts.
 // The units are small enough that this takes only whole numbers, so nothing is rounded.
-import ./ship { Compartment, Load, Weight, beam, empty_ship, length, side_height }
+import ./ship { Compartment, Load, Span, Weight, beam, empty_ship, length, side_height }
 
 const sea_water_kg_per_cubic_meter = 1025
 
 // One unit of depth buoys up 1 / length² tons on each meter of the hull.
 pub const depth_units_per_cm = sea_water_kg_per_cubic_meter * beam * length * length / 100_000
+
+// A cubic curve over the hull's length has whole values in these units.
+pub const moment_units_per_ton_meter = 6 * length * length * length
+
+// A whole number of meters forward of the stern.
+pub type Station = Int where 0 <= it <= length
 
 // How deep the keel is at each end, in depth units.
 pub data Depths { aft: Int, fore: Int }
@@ -35,6 +41,45 @@ pub fn depths(load: Load) -> Depths {
     aft: sum_of_weights(load, w => w.tons * (4 * length - 3 * (w.span.from + w.span.to))),
     fore: sum_of_weights(load, w => w.tons * (3 * (w.span.from + w.span.to) - 2 * length)),
   }
+}
+
+// The moment about a station of as much of this weight as lies aft of it.
+fn moment_aft_of(station: Station, weight: Weight) -> Int {
+  Span { from, to } = weight.span
+  if station <= from { return 0 }
+  if station >= to {
+    return weight.tons * (moment_units_per_ton_meter / 2) * (2 * station - from - to)
+  }
+
+  // This division is exact for each of the ship's spans.
+  weight.tons * (moment_units_per_ton_meter / (2 * (to - from))) * (station - from).pow(2)
+}
+
+// The bending moment, in moment units. It's positive where the hull hogs, with its ends drooping,
+// and negative where it sags.
+pub fn bending_at(load: Load, station: Station) -> Int {
+  // Nothing holds the ends of a floating ship, so any moment left there would be an imbalance.
+  claim if station == 0 or station == length { result == 0 }
+
+  Depths { aft, fore } = depths(load)
+  buoyancy = station * station * (3 * length * aft + (fore - aft) * station)
+  sum_of_weights(load, weight => moment_aft_of(station, weight)) - buoyancy
+}
+
+// Where the hull bends hardest, and its moment there.
+pub data Peak { station: Station, moment: Int }
+
+pub fn peak_bending(load: Load) -> Peak {
+  claim result.moment == bending_at(load, result.station)
+  claim every station in 0..=length { bending_at(load, station).abs() <= result.moment.abs() }
+
+  var peak = Peak { station: 0, moment: bending_at(load, 0) }
+  for station in 1..length + 1 {
+    moment = bending_at(load, station)
+    if moment.abs() > peak.moment.abs() { peak = Peak { station, moment } }
+  }
+
+  peak
 }
 
 // Rounds a depth to the nearest centimeter.
