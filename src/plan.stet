@@ -1,0 +1,50 @@
+// A loading plan, and what is aboard after each of its stages.
+import ./ship { Compartment, Contents, Load, compartment_count, no_load }
+
+// Tons put into a compartment, or taken out if negative. Four digits is what a cell of the table
+// shows, and is more than any compartment holds.
+pub type Move = Int where -9999 <= it <= 9999
+pub type Hours = Int where 1 <= it <= 99
+
+// A stage may ask for the impossible, since a change to one stage can spoil a later one. Such a
+// stage is kept as it was entered, and flagged.
+pub data Stage { hours: Hours = 6, moves: [Move; compartment_count] = [0; compartment_count] }
+
+pub data Plan { start: Load = no_load, stages: List<Stage> = [] }
+
+pub spec fn added(stages: [Stage], at: Int) -> Int {
+  stages.sum(stage => max(stage.moves.get(at) else 0, 0))
+}
+
+pub spec fn removed(stages: [Stage], at: Int) -> Int {
+  stages.sum(stage => max(-(stage.moves.get(at) else 0), 0))
+}
+
+fn after_stage(before: Contents, stage: Stage) -> Contents {
+  claim every at in 0..compartment_count { result[at] == before[at] + stage.moves[at] }
+
+  var after = before
+  for at in 0..compartment_count { after[at] += stage.moves[at] }
+  after
+}
+
+// What's aboard at each row of the table. Row 0 is the start, and row n is the end of stage n.
+pub fn Plan.contents_by_row(self) -> List<Contents> {
+  claim result.size == @stages.size + 1
+  claim every row in 0..result.size {
+    every at in 0..compartment_count {
+      result[row][at] == @start[at] + added(@stages[..row], at) - removed(@stages[..row], at)
+    }
+  }
+
+  claim every row, contents in result {
+    contents.sum()
+      == @start.sum()
+        + Compartment.all.sum(place => added(@stages[..row], Int(place)))
+        - Compartment.all.sum(place => removed(@stages[..row], Int(place)))
+  }
+
+  var rows: List<Contents> = [@start]
+  for done, stage in @stages { rows.push(after_stage(rows[done], stage)) }
+  rows
+}
