@@ -1,0 +1,139 @@
+// The limits, and whether each stage of a plan meets them.
+import ./hull { Depths, Peak, depth_units_per_cm, moment_units_per_ton_meter }
+import ./plan { Hours, Plan, Stage }
+import ./ship { Compartment, Contents, Load, compartment_count }
+
+// Shallower than this, the propeller comes out of the water or the bow slams.
+pub table End | title: Str | min_depth_cm: Int {
+  aft         | "stern"    | 350
+  fore        | "bow"      | 250
+}
+
+pub const max_depth_cm = 800
+pub const max_bending_ton_meters = 100_000
+pub const max_bending = max_bending_ton_meters * moment_units_per_ton_meter
+
+pub fn End.depth(self, depths: Depths) -> Int {
+  match self {
+    :aft => depths.aft
+    :fore => depths.fore
+  }
+}
+
+pub type Problem =
+  | does_not_fit(Compartment)
+  | outruns_pump(Compartment)
+  | too_deep(End)
+  | too_shallow(End)
+  | bends_too_hard
+
+pub data Afloat { load: Load, depths: Depths, peak: Peak }
+
+// The ship at one row of the table. It has no depth or bending if its contents can't be carried.
+pub data Condition { contents: Contents, afloat: Afloat?, problems: List<Problem> }
+
+pub fn Condition.passes(self) -> Bool { @problems.is_empty() }
+
+// The rules again, in plain numbers, for the claims.
+pub spec fn is_safe(contents: Contents) -> Bool {
+  (every place in Compartment.all { 0 <= contents[Int(place)] <= place.capacity })
+    and 350 * depth_units_per_cm <= hull.depths(contents).aft <= 800 * depth_units_per_cm
+    and 250 * depth_units_per_cm <= hull.depths(contents).fore <= 800 * depth_units_per_cm
+    and every station in 0..=180 {
+      hull.bending_at(contents, station).abs() <= 100_000 * moment_units_per_ton_meter
+    }
+}
+
+pub spec fn pumps_keep_up(stage: Stage) -> Bool {
+  every place in Compartment.all {
+    if place.pump_rate is some(rate) { stage.moves[Int(place)].abs() <= rate * stage.hours }
+  }
+}
+
+// The most that a tank's pump moves in this time, in or out. It's none for a hold.
+pub fn pump_limit(place: Compartment, hours: Hours) -> Int? { (try place.pump_rate) * hours }
+
+fn pump_problems(stage: Stage) -> List<Problem> {
+  claim result.is_empty() == pumps_keep_up(stage)
+
+  Compartment.all
+    .filter(
+      place => pump_limit(place, stage.hours) is some(limit)
+        and stage.moves[Int(place)].abs() > limit
+    )
+    .map(place => Problem.outruns_pump(place))
+}
+
+fn limit_problems(afloat: Afloat) -> List<Problem> {
+  var problems = List<Problem>()
+  for end in End.all {
+    depth = end.depth(afloat.depths)
+    if depth > max_depth_cm * depth_units_per_cm { problems.push(:too_deep(end)) }
+    if depth < end.min_depth_cm * depth_units_per_cm { problems.push(:too_shallow(end)) }
+  }
+
+  if afloat.peak.moment.abs() > max_bending { problems.push(:bends_too_hard) }
+  problems
+}
+
+fn condition_of(contents: Contents) -> Condition {
+  claim result.contents == contents
+  claim result.passes() == is_safe(contents)
+
+  load = Load.of(contents) else {
+    misfits = Compartment.all.filter(place => not place.can_hold(contents[Int(place)]))
+    problems = misfits.map(place => Problem.does_not_fit(place))
+    return Condition { contents, afloat: none, problems }
+  }
+
+  afloat = Afloat { load, depths: hull.depths(load), peak: hull.peak_bending(load) }
+  Condition { contents, afloat, problems: limit_problems(afloat) }
+}
+
+// The ship's condition at the start, and then after each stage.
+pub fn conditions(plan: Plan) -> List<Condition> {
+  claim result.size == plan.stages.size + 1
+  claim every row, condition in result {
+    condition.contents == plan.contents_by_row()[row]
+      and condition.passes()
+        == (is_safe(condition.contents) and (row == 0 or pumps_keep_up(plan.stages[row - 1])))
+  }
+
+  var rows = List<Condition>()
+  for row, contents in plan.contents_by_row() {
+    var condition = condition_of(contents)
+    if row > 0 { condition.problems += pump_problems(plan.stages[row - 1]) }
+    rows.push(condition)
+  }
+
+  rows
+}
+
+// The rows that have a problem. A plan passes if there are none.
+pub fn flagged_rows(rows: [Condition]) -> List<Size> {
+  claim result.is_empty() == every condition in rows { condition.passes() }
+  claim every row in result { row < rows.size and not rows[row].passes() }
+
+  var flagged = List<Size>()
+  for row, condition in rows {
+    if not condition.passes() { flagged.push(row) }
+  }
+
+  flagged
+}
+
+pub proof fn a_plan_passes_only_if_every_row_does(plan: Plan, row: Size) {
+  require flagged_rows(conditions(plan)).is_empty(), row <= plan.stages.size
+  claim is_safe(plan.contents_by_row()[row])
+  claim row == 0 or pumps_keep_up(plan.stages[row - 1])
+
+  prove conditions(plan)[row].passes()
+}
+
+pub proof fn no_good_row_is_flagged(plan: Plan, row: Size) {
+  require flagged_rows(conditions(plan)).has(row)
+  claim not is_safe(plan.contents_by_row()[row])
+    or (row > 0 and not pumps_keep_up(plan.stages[row - 1]))
+
+  prove not conditions(plan)[row].passes()
+}
