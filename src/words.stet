@@ -1,0 +1,82 @@
+// Figures and problems, as the trainee reads them. Numbers have no thousands separator, since a
+// Greek reader would take a comma for the decimal point.
+import ./hull { Depths, depth_units_per_cm, to_cm }
+import ./limits { Condition, End, Problem, max_bending, max_depth_cm, pump_limit }
+import ./plan { Plan }
+
+pub fn meters(cm: Int) -> Text { "{cm / 100}.{(cm % 100).zero_pad(2)}" }
+
+// A depth that breaks a limit is never rounded onto it, or the flag beside it would look wrong.
+pub fn depth(end: End, depths: Depths) -> Text {
+  exact = end.depth(depths)
+  meters(
+    if exact > max_depth_cm * depth_units_per_cm {
+      max(to_cm(exact), max_depth_cm + 1)
+    } else if exact < end.min_depth_cm * depth_units_per_cm {
+      min(to_cm(exact), end.min_depth_cm - 1)
+    } else {
+      to_cm(exact)
+    }
+  )
+}
+
+// Rounded up, so that 100% always passes and 101% never does.
+pub fn bending_percent(moment: Int) -> Text { "{(moment.abs() * 100).ceil_div(max_bending)}%" }
+
+pub fn bending_verb(moment: Int) -> Str {
+  if moment > 0 { "hogs" } else { "sags" }
+}
+
+pub fn trim(depths: Depths) -> Text {
+  cm = to_cm((depths.aft - depths.fore).abs())
+  if cm == 0 { return "level" }
+  lower: End = if depths.aft > depths.fore { :aft } else { :fore }
+  "{meters(cm)} m down by the {lower.title}"
+}
+
+pub fn row_name(row: Size) -> Text {
+  if row == 0 { "Start" } else { "Stage {row}" }
+}
+
+// Names the first few rows, as in "the start and stages 2, 3".
+pub fn row_list(rows: [Size]) -> Text {
+  most_named = 5
+  stages = rows.filter(row => row > 0)
+  var parts = List<Text>()
+  if rows.has(0) { parts.push("the start") }
+  if not stages.is_empty() {
+    numbers = stages.first_items(most_named).map(row => "{row}").join(", ")
+    parts.push("{if stages.size == 1 { "stage" } else { "stages" }} {numbers}")
+  }
+
+  if stages.size > most_named { parts.push("{stages.size - most_named} more") }
+  parts.join(" and ")
+}
+
+pub fn verdict(flagged: [Size]) -> Text {
+  if flagged.is_empty() { "PASSES" } else { "FAILS at {row_list(flagged)}" }
+}
+
+pub fn problem(found: Problem, plan: Plan, row: Size, condition: Condition) -> Text {
+  match found {
+    :does_not_fit(place) => {
+      tons = condition.contents[Int(place)]
+      if tons < 0 {
+        "{place.title} is {-tons} t below empty."
+      } else {
+        "{place.title} is {tons - place.capacity} t over full."
+      }
+    }
+    :outruns_pump(place) => {
+      hours = plan.stages[row - 1].hours
+      limit = pump_limit(place, hours) else panic("only a tank has a pump")
+      "{place.title}'s pump moves only {limit} t in {hours} h."
+    }
+    :too_deep(end) => "The {end.title} is deeper than {meters(max_depth_cm)} m."
+    :too_shallow(end) => "The {end.title} is shallower than {meters(end.min_depth_cm)} m."
+    :bends_too_hard => {
+      moment = condition.afloat?.peak.moment else panic("only a ship that's afloat bends")
+      "The hull {bending_verb(moment)} to {bending_percent(moment)} of its limit."
+    }
+  }
+}
