@@ -19,15 +19,16 @@ pub const empty_ship = [
 
 // Holds are numbered from the bow, and listed as they're drawn, from the stern. The tanks lie under
 // them. Only a tank has a pump, whose rate is in tons an hour.
-pub table Compartment | title: Str  | from: Int | to: Int | capacity: Int | pump_rate: Int? {
-  hold_5              | "Hold 5"    | 18        | 48      | 6000          | none
-  hold_4              | "Hold 4"    | 48        | 78      | 6000          | none
-  hold_3              | "Hold 3"    | 78        | 108     | 6000          | none
-  hold_2              | "Hold 2"    | 108       | 138     | 6000          | none
-  hold_1              | "Hold 1"    | 138       | 168     | 6000          | none
-  aft_tank            | "Aft tank"  | 0         | 45      | 2500          | 300
-  mid_tank            | "Mid tank"  | 45        | 135     | 4000          | 400
-  fore_tank           | "Fore tank" | 135       | 180     | 2500          | 300
+pub table Compartment | title: Str | heading: Str | from: Int | to: Int | capacity: Int
+    | pump_rate: Int? {
+  hold_5    | "Hold 5"    | "No.5" | 18  | 48  | 6000 | none
+  hold_4    | "Hold 4"    | "No.4" | 48  | 78  | 6000 | none
+  hold_3    | "Hold 3"    | "No.3" | 78  | 108 | 6000 | none
+  hold_2    | "Hold 2"    | "No.2" | 108 | 138 | 6000 | none
+  hold_1    | "Hold 1"    | "No.1" | 138 | 168 | 6000 | none
+  aft_tank  | "Aft tank"  | "Aft"  | 0   | 45  | 2500 | 300
+  mid_tank  | "Mid tank"  | "Mid"  | 45  | 135 | 4000 | 400
+  fore_tank | "Fore tank" | "Fore" | 135 | 180 | 2500 | 300
 }
 
 pub const compartment_count = 8
