@@ -1,7 +1,7 @@
 // The state of the interface, and what the trainee can do to it.
-import ./plan { Plan }
+import ./plan { Hours, Move, Plan }
 import ./practice { exercises }
-import ./ship { Compartment, compartment_count }
+import ./ship { Compartment, Contents, Load, compartment_count }
 
 // The columns that take entries: a stage's hours, and then each compartment.
 pub type Column = Int where 0 <= it <= compartment_count
@@ -17,12 +17,79 @@ pub data Sheet { exercise: Size, plan: Plan, row: Size = 1, column: Column = 1 }
 
 fn Sheet.new(exercise: Size) -> Sheet { Sheet { exercise, plan: exercises[exercise].plan } }
 
-pub type App { pub readonly sheet: Sheet }
+// Why the trainee's last key did nothing.
+type Refusal { message: Text }
+
+fn Sheet.set_cell(edit self, number: Int) {
+  place = compartment_in(@column) else {
+    if @row == 0 { fail Refusal { message: "The start takes no time." } }
+    @plan.stages[@row - 1].hours = Hours.of(number)
+      else fail Refusal { message: "A stage takes 1 to 99 hours." }
+    return
+  }
+
+  if @row == 0 {
+    var contents: Contents = @plan.start
+    contents[Int(place)] = number
+    @plan.start = Load.of(contents)
+      else fail Refusal { message: "{place.title} holds 0 to {place.capacity} t." }
+  } else {
+    tons = Move.of(number) else fail Refusal { message: "No compartment holds that much." }
+    @plan.stages[@row - 1].moves[Int(place)] = tons
+  }
+}
+
+pub type App {
+  pub readonly sheet: Sheet,
+  // What has been typed into the selected cell, and isn't in the plan yet.
+  pub readonly entry: Text = "",
+  // A message that lasts until the next key.
+  pub readonly notice: Text = "",
+  // The sheet before each change, oldest first.
+  history: List<Frozen<Sheet>> = [],
+}
 
 pub fn App.new() -> App { App { sheet: Sheet.new(0) } }
 
-// The selection stops at the table's edges.
+pub fn App.clear_notice(edit self) { @notice.clear() }
+
+// Every change to the plan comes through here, so that it can be undone. Returns false if the
+// change was refused.
+fn App.change(edit self, apply: fn(edit Sheet) fails Refusal) -> Bool {
+  var changed = @sheet
+  apply(edit changed) catch refusal {
+    @notice = refusal.message
+    return false
+  }
+
+  if changed != @sheet { @history.push(Frozen.of(replace(edit @sheet, changed))) }
+  true
+}
+
+pub fn App.undo(edit self) {
+  earlier = @history.pop() else return @notice.add("There's nothing to undo.")
+  @sheet = earlier.into_owned()
+}
+
+pub fn App.type_char(edit self, char: Char) { @entry.push_char(char) }
+
+pub fn App.erase_char(edit self) { _ = @entry.pop() }
+
+pub fn App.cancel_entry(edit self) { @entry.clear() }
+
+// An entry that's refused stays, to be corrected.
+pub fn App.finish_entry(edit self) {
+  if @entry.is_empty() { return }
+  number = @entry.to_int() else return @notice.add("Type a whole number, such as 6000 or -500.")
+  if @change((edit sheet) => sheet.set_cell(number)) { @entry.clear() }
+}
+
+pub fn App.clear_cell(edit self) { _ = @change((edit sheet) => sheet.set_cell(0)) }
+
+// Moving finishes an entry, as in a spreadsheet. The selection stops at the table's edges.
 pub fn App.move_selection(edit self, rows: Int, columns: Int) {
+  @finish_entry()
+  if not @entry.is_empty() { return }
   @sheet.row = (@sheet.row + rows).clamp(0, @sheet.plan.stages.size)
   @sheet.column = (@sheet.column + columns).clamp(0, compartment_count)
 }

@@ -15,7 +15,32 @@ fn move_around(edit app: App) {
   if ui.is_pressed(:end) { app.move_selection(app.sheet.plan.stages.size, 0) }
 }
 
-pub fn handle(edit app: App) {
-  move_around(edit app)
+// A point or a comma is typed and then refused, since dropping it would turn 2,5 into 25.
+fn type_number(edit app: App) {
+  for char in "0123456789+-.,".chars {
+    if ui.is_pressed(:char(char)) { app.type_char(char) }
+  }
+}
+
+fn while_typing(edit app: App) {
+  if ui.is_pressed(:enter, help: "set") { app.finish_entry() }
+  if ui.is_pressed(:escape, help: "cancel") { app.cancel_entry() }
+  if ui.is_pressed(:backspace, help: "erase") { app.erase_char() }
+}
+
+fn commands(edit app: App) {
+  if ui.is_pressed(:delete) or ui.is_pressed(:backspace) { app.clear_cell() }
+  if ui.is_pressed(:char('u'), help: "undo") { app.undo() }
   if ui.is_pressed(:char('q'), help: "quit") { ui.quit() }
+}
+
+pub fn handle(edit app: App) {
+  ui.intercept_keys(_ => {
+    app.clear_notice()
+    false
+  })
+
+  move_around(edit app)
+  type_number(edit app)
+  if app.entry.is_empty() { commands(edit app) } else { while_typing(edit app) }
 }

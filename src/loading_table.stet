@@ -133,7 +133,7 @@ fn put_footer(edit frame: Frame, y: Int, row: Size, condition: Condition) {
   }
 }
 
-pub fn draw(edit frame: Frame, sheet: Sheet, rows: [Condition]) {
+pub fn draw(edit frame: Frame, sheet: Sheet, rows: [Condition], entry: Str) {
   put_headings(edit frame)
 
   // A long plan scrolls, to keep the selected row near the middle.
@@ -145,6 +145,11 @@ pub fn draw(edit frame: Frame, sheet: Sheet, rows: [Condition]) {
     frame.put(0, y, if row == 0 { "Start" } else { "{row}".pad_start(4) }, style)
     put_entries(edit frame, y, sheet, row, rows[row])
     put_results(edit frame, y, rows[row])
+  }
+
+  if not entry.is_empty() {
+    style = Style { reverse: true, bold: true, underline: true }
+    put_cell(edit frame, sheet.column, heading_rows + sheet.row - first, entry, style)
   }
 
   put_footer(edit frame, heading_rows + shown, sheet.row, rows[sheet.row])

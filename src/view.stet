@@ -1,9 +1,9 @@
 // What the screen shows.
 import extra/term_ui as ui
 import extra/tui { Run, Style }
-import ./app { App, Sheet }
+import ./app { App, Sheet, compartment_in }
 import ./keys
-import ./limits { Condition }
+import ./limits { Condition, pump_limit }
 import ./loading_table
 import ./practice { exercises }
 import ./words
@@ -29,8 +29,8 @@ fn main_screen(app: App) {
   sheet = app.sheet
   conditions = limits.conditions(sheet.plan)
   title_line(sheet, limits.flagged_rows(conditions))
-  ui.canvas((edit frame) => loading_table.draw(edit frame, sheet, conditions))
-  ui.column(height: :fixed(2), () => ui.styled_text(row_summary(sheet, conditions[sheet.row])))
+  ui.canvas((edit frame) => loading_table.draw(edit frame, sheet, conditions, app.entry))
+  ui.column(height: :fixed(2), () => ui.styled_text(status(app, conditions)))
   ui.key_help()
 }
 
@@ -42,6 +42,33 @@ fn title_line(sheet: Sheet, flagged: [Size]) {
     ui.label(title, style: Style { bold: true }, width: :fill)
     ui.label(verdict, style: style, width: :fixed(verdict.size))
   })
+}
+
+fn status(app: App, conditions: [Condition]) -> List<Run> {
+  if not app.notice.is_empty() {
+    return [Run { text: app.notice, style: Style { color: :yellow, bold: true } }]
+  }
+
+  if app.entry.is_empty() { return row_summary(app.sheet, conditions[app.sheet.row]) }
+  [
+    Run { text: "{app.entry}_  ", style: Style { bold: true } },
+    Run { text: entry_hint(app.sheet, conditions) },
+  ]
+}
+
+// Says what the selected cell takes.
+fn entry_hint(sheet: Sheet, conditions: [Condition]) -> Text {
+  place = compartment_in(sheet.column)
+    else return "Hours that the stage takes. In a longer stage, the pumps can move more."
+  if sheet.row == 0 {
+    return "Tons at the start. {place.title} holds up to {place.capacity} t."
+  }
+
+  before = conditions[sheet.row - 1].contents[Int(place)]
+  hint = "Tons to add, or with a minus, to remove. {place.title} has {before} of {place.capacity} t before this stage."
+  hours = sheet.plan.stages[sheet.row - 1].hours
+  limit = pump_limit(place, hours) else return hint
+  "{hint} Its pump moves up to {limit} t in {hours} h."
 }
 
 fn row_summary(sheet: Sheet, condition: Condition) -> List<Run> {

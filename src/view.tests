@@ -7,6 +7,9 @@ const right = "\x1b[C"
 const left = "\x1b[D"
 const home = "\x1b[H"
 const end = "\x1b[F"
+const delete = "\x1b[3~"
+const backspace = "\x7f"
+const escape = "\x1b"
 
 fn frame_after(typed: Str, size: (Int, Int) = (80, 24)) -> Frame {
   var app = App.new(), session = ui.Session.new(size)
@@ -41,4 +44,49 @@ test "the selection stops at the table's edges" {
 
 test "a small window asks for more room" {
   expect frame_after("", each((79, 24), (80, 23))).text().contains("at least 80 by 24")
+}
+
+test "Enter sets a cell, and every later stage follows" {
+  screen = screen_after("1000\r{end}")
+  expect screen.contains("1 6 +1000 · · · +6000 -500 -800 -500 14200")
+  expect screen.contains("Hold 5 is 1000 t over full.") and screen.contains("31000 ? ? ?")
+}
+
+test "moving sets a cell too, and Escape leaves it as it was" {
+  expect screen_after("12{right}-34{down}").contains("1 6 +12 -34! ·")
+  expect screen_after("12{escape}") == screen_after("")
+  expect screen_after("123{backspace}\r").contains("1 6 +12 ·")
+}
+
+test "the hours and the starting load can be changed" {
+  expect screen_after("{left}1\r").contains("1 1 · · · · +6000 -500! -800! -500!")
+  expect screen_after("{up}250\r").contains("Start 250 0 0 0 0 2500 4000 2500 9250")
+}
+
+test "an entry that's refused says why, changes nothing and stays" {
+  (place, typed, reason) = each(
+    ("", "2,5", "Type a whole number"),
+    ("", "6.000", "Type a whole number"),
+    ("", "-", "Type a whole number"),
+    ("", "+60000", "No compartment holds that much."),
+    (left, "0", "A stage takes 1 to 99 hours."),
+    (left, "100", "A stage takes 1 to 99 hours."),
+    (up, "6001", "Hold 5 holds 0 to 6000 t."),
+    (up, "-1", "Hold 5 holds 0 to 6000 t."),
+    ("\x1b[A\x1b[D", "5", "The start takes no time."),
+  )
+  expect screen_after("{place}{typed}\r").contains(reason)
+  expect screen_after("{place}{typed}{down}{escape}") == screen_after(place)
+}
+
+test "typing shows what the tank has, and what its pump can do" {
+  expect screen_after("{down}{right.repeat(6)}-")
+    .contains("Mid tank has 3200 of 4000 t before this stage. Its pump moves up to 2400 t in 6 h.")
+}
+
+test "Delete clears a cell, and u undoes each change in turn" {
+  expect screen_after("{right.repeat(4)}{delete}").contains("1 6 · · · · · -500")
+  expect screen_after("5\r{down}7\ru") == screen_after("5\r{down}")
+  expect screen_after("5\r{down}7\ruu") == screen_after("")
+  expect screen_after("{delete}u").contains("There's nothing to undo.")
 }
