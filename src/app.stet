@@ -1,5 +1,5 @@
 // The state of the interface, and what the trainee can do to it.
-import ./plan { Hours, Move, Plan }
+import ./plan { Hours, Move, Plan, Stage }
 import ./practice { exercises }
 import ./ship { Compartment, Contents, Load, compartment_count }
 
@@ -37,6 +37,36 @@ fn Sheet.set_cell(edit self, number: Int) {
     tons = Move.of(number) else fail Refusal { message: "No compartment holds that much." }
     @plan.stages[@row - 1].moves[Int(place)] = tons
   }
+}
+
+fn Sheet.add_stage(edit self) {
+  @plan.stages.insert(@row, Stage {})
+  @row += 1
+}
+
+fn Sheet.remove_stage(edit self) {
+  if @row == 0 { fail Refusal { message: "The start can't be removed." } }
+  _ = @plan.stages.remove(@row - 1)
+  @row = min(@row, @plan.stages.size)
+}
+
+// Only the grain moves. Ballast and hours keep their places, since a trainee who reorders the holds
+// still wants the tanks to empty as the ship fills.
+fn Sheet.move_grain(edit self, rows: Int) {
+  other = @row + rows
+  if @row == 0 or not (1 <= other <= @plan.stages.size) {
+    fail Refusal { message: "Grain can only change places with another stage's." }
+  }
+
+  @plan.stages.edit_two(@row - 1, other - 1, (here, there) => {
+    for place in Compartment.all {
+      if not place.is_tank() {
+        swap(edit here.moves[Int(place)], edit there.moves[Int(place)])
+      }
+    }
+  })
+
+  @row = other
 }
 
 pub type App {
@@ -85,6 +115,17 @@ pub fn App.finish_entry(edit self) {
 }
 
 pub fn App.clear_cell(edit self) { _ = @change((edit sheet) => sheet.set_cell(0)) }
+
+pub fn App.add_stage(edit self) { _ = @change((edit sheet) => sheet.add_stage()) }
+
+pub fn App.remove_stage(edit self) { _ = @change((edit sheet) => sheet.remove_stage()) }
+
+pub fn App.move_grain(edit self, rows: Int) { _ = @change((edit sheet) => sheet.move_grain(rows)) }
+
+pub fn App.next_exercise(edit self) {
+  _ = @change((edit sheet) => sheet = Sheet.new((sheet.exercise + 1) % exercises.size))
+  @notice = "This is another practice plan. Press u to get the last one back."
+}
 
 // Moving finishes an entry, as in a spreadsheet. The selection stops at the table's edges.
 pub fn App.move_selection(edit self, rows: Int, columns: Int) {

@@ -30,6 +30,11 @@ fn while_typing(edit app: App) {
 
 fn commands(edit app: App) {
   if ui.is_pressed(:delete) or ui.is_pressed(:backspace) { app.clear_cell() }
+  if ui.is_pressed(:char('a'), help: "add stage") { app.add_stage() }
+  if ui.is_pressed(:char('x'), help: "remove") { app.remove_stage() }
+  if ui.is_pressed(:char('[')) { app.move_grain(-1) }
+  if ui.is_pressed(:char(']')) { app.move_grain(1) }
+  if ui.is_pressed(:char('n'), help: "next plan") { app.next_exercise() }
   if ui.is_pressed(:char('u'), help: "undo") { app.undo() }
   if ui.is_pressed(:char('q'), help: "quit") { ui.quit() }
 }
