@@ -5,6 +5,7 @@ import ./app { App, Sheet, compartment_in }
 import ./keys
 import ./limits { Condition, pump_limit }
 import ./loading_table
+import ./pictures
 import ./practice { exercises }
 import ./words
 
@@ -21,17 +22,36 @@ pub fn show(edit app: App) {
       return ui.text("Please make the window at least {min_columns} by {min_rows}.")
     }
 
-    ui.column(width: :fixed(min(columns, max_columns)), height: :fill, () => main_screen(app))
+    ui.column(width: :fixed(min(columns, max_columns)), height: :fill, () => main_screen(app, rows))
   })
 }
 
-fn main_screen(app: App) {
+fn main_screen(app: App, rows: Size) {
   sheet = app.sheet
   conditions = limits.conditions(sheet.plan)
   title_line(sheet, limits.flagged_rows(conditions))
+  ship_pictures(conditions[sheet.row], rows)
   ui.canvas((edit frame) => loading_table.draw(edit frame, sheet, conditions, app.entry))
   ui.column(height: :fixed(2), () => ui.styled_text(status(app, conditions)))
   ui.key_help()
+}
+
+// In a taller window, the pictures and the table share the extra rows.
+fn ship_pictures(condition: Condition, rows: Size) {
+  side_rows = min(6 + (rows - min_rows) / 4, 11)
+  afloat = condition.afloat
+    else return ui.column(height: :fixed(side_rows + 1), padding: (2, 2), () => {
+      ui.text(
+        "There's no picture, since a compartment is over full or below empty.",
+        align: :center,
+      )
+    })
+
+  ui.canvas(
+    height: :fixed(side_rows),
+    (edit frame) => pictures.side_view(edit frame, afloat, condition.problems),
+  )
+  ui.canvas(height: :fixed(1), (edit frame) => pictures.tank_gauges(edit frame, afloat))
 }
 
 fn title_line(sheet: Sheet, flagged: [Size]) {
