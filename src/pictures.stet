@@ -1,8 +1,8 @@
 // Pictures of the ship at one stage. The stern is on the left.
 import extra/tui { Frame, Style }
 import ./dots { Dots }
-import ./hull { to_cm }
-import ./limits { Afloat, End, Problem }
+import ./hull { Peak, to_cm }
+import ./limits { Afloat, End, Problem, max_bending }
 import ./ship { Compartment, length, side_height }
 import ./words
 
@@ -16,6 +16,7 @@ const sea = Style { color: :blue }
 const grain = Style { color: :yellow }
 const ballast = Style { color: :cyan }
 const plain = Style {}
+const muted = Style { dim: true }
 const alarm = Style { color: :red, bold: true }
 
 fn hull_columns(frame: Frame) -> Int { frame.columns - 2 * margin }
@@ -122,4 +123,40 @@ pub fn tank_gauges(edit frame: Frame, afloat: Afloat) {
     filled = (afloat.load[Int(tank)] * width).ceil_div(tank.capacity)
     frame.put(left, 0, "{tank.heading} {"█".repeat(filled)}{"░".repeat(width - filled)}", ballast)
   }
+}
+
+// The chart reaches this share of the limit, or further if the hull bends harder than that.
+const chart_range_percent = 125
+
+// Draws the bending along the hull, directly under the side view. Hogging is upward.
+pub fn bending_chart(edit frame: Frame, afloat: Afloat) {
+  var dots = Dots.new(hull_columns(frame), frame.rows)
+  zero = dots.height / 2
+  range = max(max_bending * chart_range_percent / 100, afloat.peak.moment.abs())
+  limit = max_bending * (zero - 1) / range
+  for x in 0..dots.width {
+    if x % 4 == 0 {
+      dots.set(x, zero - 1 - limit, muted)
+      dots.set(x, zero + limit, muted)
+    }
+
+    moment = hull.bending_at(afloat.load, x * length / (dots.width - 1))
+    height = moment.abs() * (zero - 1) / range
+    style = if moment.abs() > max_bending { alarm } else { Style { color: :green } }
+    if moment > 0 {
+      dots.set_column(x, zero - 1, zero - 1 - height, style)
+    } else if moment < 0 {
+      dots.set_column(x, zero, zero + height, style)
+    }
+  }
+
+  dots.put_on(edit frame, margin)
+  frame.put(0, (zero - 1 - limit) / 4, "hog limit", muted)
+  frame.put(0, (zero + limit) / 4, "sag limit", muted)
+
+  Peak { station, moment } = afloat.peak
+  (x, y) = (frame.columns - margin + 1, frame.rows / 2 - 1)
+  style = if moment.abs() > max_bending { alarm } else { Style { bold: true } }
+  frame.put(x, y, "{words.bending_verb(moment)} {words.bending_percent(moment)}", style)
+  frame.put(x, y + 1, "at {station} m", plain)
 }

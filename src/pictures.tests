@@ -39,3 +39,17 @@ test "each gauge shows how full its tank is" {
   tank_gauges(edit frame, afloat_with([0, 0, 0, 0, 0, 1250, 0, 2500]))
   expect frame.text().contains("Aft █████░░░░░ Mid {"░".repeat(25)} Fore █████████")
 }
+
+// Counts the cells in a row of the chart that the curve fills.
+fn solid_cells(chart: Frame, row: Size) -> Int { chart.text().lines()[row].count("⣿") }
+
+test "hogging is drawn above the line, and sagging below it" {
+  var hogged = Frame.new((80, 4)), sagged = Frame.new((80, 4))
+  bending_chart(edit hogged, afloat_with([6000, 0, 0, 0, 6000, 0, 0, 0]))
+  expect solid_cells(hogged, 1) > 20 and solid_cells(hogged, 2) == 0
+  expect hogged.text().contains("hogs 130%")
+
+  bending_chart(edit sagged, afloat_with([0, 6000, 6000, 6000, 0, 0, 0, 0]))
+  expect solid_cells(sagged, 2) > 20 and solid_cells(sagged, 1) == 0
+  expect sagged.text().contains("sags 164%")
+}

@@ -39,8 +39,9 @@ fn main_screen(app: App, rows: Size) {
 // In a taller window, the pictures and the table share the extra rows.
 fn ship_pictures(condition: Condition, rows: Size) {
   side_rows = min(6 + (rows - min_rows) / 4, 11)
+  chart_rows = min(4 + (rows - min_rows) / 8 * 2, 8)
   afloat = condition.afloat
-    else return ui.column(height: :fixed(side_rows + 1), padding: (2, 2), () => {
+    else return ui.column(height: :fixed(side_rows + 1 + chart_rows), padding: (2, 4), () => {
       ui.text(
         "There's no picture, since a compartment is over full or below empty.",
         align: :center,
@@ -52,6 +53,7 @@ fn ship_pictures(condition: Condition, rows: Size) {
     (edit frame) => pictures.side_view(edit frame, afloat, condition.problems),
   )
   ui.canvas(height: :fixed(1), (edit frame) => pictures.tank_gauges(edit frame, afloat))
+  ui.canvas(height: :fixed(chart_rows), (edit frame) => pictures.bending_chart(edit frame, afloat))
 }
 
 fn title_line(sheet: Sheet, flagged: [Size]) {
