@@ -20,11 +20,11 @@ pub spec fn removed(stages: [Stage], at: Int) -> Int {
   stages.sum(stage => max(-(stage.moves.get(at) else 0), 0))
 }
 
-fn after_stage(before: Contents, stage: Stage) -> Contents {
-  claim every at in 0..compartment_count { result[at] == before[at] + stage.moves[at] }
+pub fn Stage.applied_to(self, before: Contents) -> Contents {
+  claim every at in 0..compartment_count { result[at] == before[at] + @moves[at] }
 
   var after = before
-  for at in 0..compartment_count { after[at] += stage.moves[at] }
+  for at in 0..compartment_count { after[at] += @moves[at] }
   after
 }
 
@@ -45,6 +45,6 @@ pub fn Plan.contents_by_row(self) -> List<Contents> {
   }
 
   var rows: List<Contents> = [@start]
-  for done, stage in @stages { rows.push(after_stage(rows[done], stage)) }
+  for done, stage in @stages { rows.push(stage.applied_to(rows[done])) }
   rows
 }

@@ -1,0 +1,74 @@
+// What the pumps and tanks can really do. Every ballast proposal ends by passing through here.
+import ./limits { pump_limit, pumps_keep_up }
+import ./plan { Hours, Move, Plan, Stage, added, removed }
+import ./ship { Compartment, Contents, compartment_count }
+
+pub spec fn tanks_fit(contents: Contents) -> Bool {
+  every place in Compartment.all {
+    if place.is_tank() { 0 <= contents[Int(place)] <= place.capacity }
+  }
+}
+
+pub spec fn has_same_grain_and_hours(stage: Stage, other: Stage) -> Bool {
+  stage.hours == other.hours and every place in Compartment.all {
+    place.is_tank() or stage.moves[Int(place)] == other.moves[Int(place)]
+  }
+}
+
+// A pump runs until it has moved what's wanted, its time is up, or its tank is full or empty.
+fn possible_move(place: Compartment, level: Int, hours: Hours, wanted: Move) -> Move {
+  limit = pump_limit(place, hours) else return wanted
+  wanted.clamp(max(-limit, -level), min(limit, place.capacity - level))
+}
+
+fn possible_stage(before: Contents, wanted: Stage) -> Stage {
+  proved require tanks_fit(before)
+  claim has_same_grain_and_hours(result, wanted) and pumps_keep_up(result)
+  claim every place in Compartment.all {
+    if place.is_tank() {
+      0 <= before[Int(place)] + result.moves[Int(place)] <= place.capacity
+    }
+  }
+
+  var stage = wanted
+  for at, place in Compartment.all {
+    stage.moves[at] = possible_move(place, before[at], wanted.hours, wanted.moves[at])
+  }
+
+  stage
+}
+
+spec fn tons_after(start: Contents, stages: [Stage], at: Int) -> Int {
+  (start.get(at) else 0) + added(stages, at) - removed(stages, at)
+}
+
+spec fn tanks_fit_after(start: Contents, stages: [Stage]) -> Bool {
+  every place in Compartment.all {
+    if place.is_tank() { 0 <= tons_after(start, stages, Int(place)) <= place.capacity }
+  }
+}
+
+// Cuts each ballast entry down to what its pump and its tank allow.
+pub fn as_far_as_possible(wanted: Plan) -> Plan {
+  claim result.start == wanted.start and result.stages.size == wanted.stages.size
+  claim every at, stage in result.stages {
+    has_same_grain_and_hours(stage, wanted.stages[at]) and pumps_keep_up(stage)
+  }
+
+  claim every contents in result.contents_by_row() { tanks_fit(contents) }
+
+  var stages = List<Stage>(), contents: Contents = wanted.start
+  for stage in wanted.stages {
+    invariant every at in 0..compartment_count {
+      contents[at] == tons_after(wanted.start, stages, at)
+    }
+
+    invariant every row in 0..=stages.size { tanks_fit_after(wanted.start, stages[..row]) }
+
+    possible = possible_stage(contents, stage)
+    contents = possible.applied_to(contents)
+    stages.push(possible)
+  }
+
+  Plan { start: wanted.start, stages }
+}
