@@ -1,0 +1,202 @@
+// Proposes ballast for a plan.
+//
+// Pumps are slow, so the cure for one stage may have to start several stages earlier. The search
+// therefore looks at the whole plan. It lays a grid over the three tanks' levels, and keeps the
+// best route to each point of that grid, one stage after another.
+import ./hull { Depths, depth_units_per_cm }
+import ./limits { End, max_bending, max_depth_cm, pump_limit, pumps_keep_up }
+import ./plan { Plan, Stage }
+import ./pumping { has_same_grain_and_hours, tanks_fit }
+import ./ship { Compartment, Contents, Load, length, no_load }
+
+pub const step_tons = 100
+
+const tanks: List<Compartment> = Compartment.all.filter(place => place.is_tank())
+
+// Ballast can't mend a hold that's over full or below empty.
+pub data GrainDoesNotFit { row: Size }
+
+// Routes are compared by these fields in order, and less is better.
+data Cost { failed_stages: Int = 0, overshoot: Int = 0, tons_changed: Int = 0 }
+
+Cost is Ordered
+
+// `origin` is the point of the previous stage's grid that the route came through.
+data Route { cost: Cost, origin: Size }
+
+// The levels to try in each tank. A point is a choice of one for each, numbered like the digits of
+// a number whose last digit is the last tank's.
+data Grid { levels: List<List<Int>> }
+
+// Each tank may be empty, full, or a whole number of steps from its planned level.
+fn Grid.around(planned: Contents, step: Int) -> Grid {
+  levels = tanks.map(tank => {
+    var choices: List<Int> = [0]
+    for level in planned[Int(tank)] % step..=tank.capacity by step { choices.push_unique(level) }
+    choices.push_unique(tank.capacity)
+    choices
+  })
+
+  Grid { levels }
+}
+
+// Puts a point's levels in the tanks.
+fn Grid.fill_tanks(self, point: Size, edit contents: Contents) {
+  var rest = point
+  for axis, choices in reverse @levels {
+    contents[Int(tanks[axis])] = choices[rest % choices.size]
+    rest /= choices.size
+  }
+}
+
+// The depths and the bending, both of which change in proportion to the tons in a tank.
+data Effect { depths: Depths, bending: List<Int> }
+
+fn effect_of(load: Load) -> Effect {
+  bending = List.filled_by(length + 1, station => hull.bending_at(load, station))
+  Effect { depths: hull.depths(load), bending }
+}
+
+fn Effect.add(edit self, other: Effect, times: Int) {
+  @depths.aft += times * other.depths.aft
+  @depths.fore += times * other.depths.fore
+  for station, moment in other.bending { @bending[station] += times * moment }
+}
+
+const effects_per_ton: List<Effect> = tanks.map(tank => {
+  var one_ton: Contents = no_load
+  one_ton[Int(tank)] = 1
+  var effect = effect_of(one_ton)
+  effect.add(effect_of(no_load), -1)
+  effect
+})
+
+// How far the ship is past its limits, in thousandths of each. It's 0 only if it meets them all.
+fn Effect.overshoot(self) -> Int {
+  var peak = 0
+  for moment in @bending { peak = max(peak, moment.abs()) }
+
+  var total = thousandths(peak - max_bending, max_bending)
+  for end in End.all {
+    (least, most) = (end.min_depth_cm * depth_units_per_cm, max_depth_cm * depth_units_per_cm)
+    total += thousandths(least - end.depth(@depths), least)
+      + thousandths(end.depth(@depths) - most, most)
+  }
+
+  total
+}
+
+fn thousandths(excess: Int, limit: Int) -> Int { (max(excess, 0) * 1000).ceil_div(limit) }
+
+// Extends each route by running one tank's pump through a stage. Each pump is independent of the
+// others, so doing this for each tank in turn tries every combination of them.
+fn run_pump(
+  edit grid: Grid,
+  routes: [Route?],
+  axis: Size,
+  targets: [Int],
+  stage: Stage,
+) -> List<Route?> {
+  limit = pump_limit(tanks[axis], stage.hours) else panic("a tank has a pump")
+  planned_move = stage.moves[Int(tanks[axis])]
+  sources = replace(edit grid.levels[axis], copy targets)
+  var stride = 1
+  for choices in grid.levels[axis + 1..] { stride *= choices.size }
+
+  List.filled_by(routes.size / sources.size * targets.size, point => {
+    target = targets[point / stride % targets.size]
+    first_source = point / (stride * targets.size) * (stride * sources.size) + point % stride
+    var best: Route? = none
+    for at, source in sources {
+      if (target - source).abs() > limit { continue }
+      var route = routes[first_source + at * stride] else continue
+      route.cost.tons_changed += (target - source - planned_move).abs()
+      if best is not some(rival) or route.cost < rival.cost { best = route }
+    }
+
+    best
+  })
+}
+
+// Adds to each route the cost of ending a stage at its point.
+fn charge_for_limits(edit routes: List<Route?>, grid: Grid, planned: Contents) {
+  var contents = planned
+  var effect = effect_of(planned)
+  for point in 0..routes.size {
+    edit route = routes[point] else continue
+    previous = contents
+    grid.fill_tanks(point, edit contents)
+    for axis, tank in tanks {
+      change = contents[Int(tank)] - previous[Int(tank)]
+      if change != 0 { effect.add(effects_per_ton[axis], change) }
+    }
+
+    overshoot = effect.overshoot()
+    route.cost.overshoot += overshoot
+    if overshoot > 0 { route.cost.failed_stages += 1 }
+  }
+}
+
+// A stage's grid, and for each of its points, where the best route to it came from.
+data Trail { grid: Grid, origins: List<u32?> }
+
+// Every row of this plan has to fit, and its pumps have to keep up.
+fn search(planned: Plan, step: Int) -> Plan {
+  var rows = planned.contents_by_row(), trails = List<Trail>()
+  var grid = Grid { levels: tanks.map(tank => [planned.start[Int(tank)]]) }
+  var routes: List<Route?> = [Route { cost: Cost {}, origin: 0 }]
+  for at, stage in planned.stages {
+    for point in 0..routes.size {
+      if edit routes[point] is some(route) { route.origin = point }
+    }
+
+    for axis, targets in Grid.around(rows[at + 1], step).levels {
+      routes = run_pump(edit grid, routes, axis, targets, stage)
+    }
+
+    charge_for_limits(edit routes, grid, rows[at + 1])
+    trails.push(Trail { grid, origins: routes.map(found => found.map(route => u32(route.origin))) })
+  }
+
+  // Follow the best route back to the start.
+  best = routes.filter_map(found => found?.cost).min() else panic("the plan itself is a route")
+  var point = routes.find_where(found => found?.cost == best) else panic("that cost is a route's")
+  for at, trail in reverse trails {
+    trail.grid.fill_tanks(point, edit rows[at + 1])
+    point = trail.origins[point] else panic("a route only passes through points that it can reach")
+  }
+
+  var found = planned
+  for at in 0..found.stages.size {
+    for tank in tanks {
+      found.stages[at].moves[Int(tank)] = rows[at + 1][Int(tank)] - rows[at][Int(tank)]
+    }
+  }
+
+  found
+}
+
+// Returns the plan with the ballast that fails the fewest stages, then passes the limits by least,
+// and then changes the fewest tons. It may be the same plan.
+pub fn propose(current: Plan, step: Int = step_tons) -> Plan {
+  claim if succeeds {
+    result.start == current.start and result.stages.size == current.stages.size
+  }
+
+  claim if succeeds {
+    every at, stage in result.stages {
+      has_same_grain_and_hours(stage, current.stages[at]) and pumps_keep_up(stage)
+    }
+  }
+
+  claim if succeeds {
+    every contents in result.contents_by_row() { tanks_fit(contents) }
+  }
+
+  planned = pumping.as_far_as_possible(current)
+  if planned.contents_by_row().find_where(contents => not ship.fits(contents)) is some(row) {
+    fail GrainDoesNotFit { row }
+  }
+
+  pumping.as_far_as_possible(search(planned, step))
+}
