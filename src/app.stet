@@ -1,7 +1,10 @@
 // The state of the interface, and what the trainee can do to it.
+import ./ballast
+import ./limits
 import ./plan { Hours, Move, Plan, Stage }
 import ./practice { exercises }
 import ./ship { Compartment, Contents, Load, compartment_count }
+import ./words
 
 // The columns that take entries: a stage's hours, and then each compartment.
 pub type Column = Int where 0 <= it <= compartment_count
@@ -69,10 +72,14 @@ fn Sheet.move_grain(edit self, rows: Int) {
   @row = other
 }
 
+pub type Mode =
+  | browsing
+  | typing(Text)     // what has been typed into the selected cell, and isn't in the plan yet
+  | reviewing(Plan)  // a ballast proposal, which is shown in place of the plan
+
 pub type App {
   pub readonly sheet: Sheet,
-  // What has been typed into the selected cell, and isn't in the plan yet.
-  pub readonly entry: Text = "",
+  pub readonly mode: Mode = :browsing,
   // A message that lasts until the next key.
   pub readonly notice: Text = "",
   // The sheet before each change, oldest first.
@@ -101,17 +108,22 @@ pub fn App.undo(edit self) {
   @sheet = earlier.into_owned()
 }
 
-pub fn App.type_char(edit self, char: Char) { @entry.push_char(char) }
+// Drops an entry or a proposal.
+pub fn App.cancel(edit self) { @mode = :browsing }
 
-pub fn App.erase_char(edit self) { _ = @entry.pop() }
+pub fn App.type_char(edit self, char: Char) {
+  if edit @mode is :typing(entry) { entry.push_char(char) } else { @mode = :typing("{char}") }
+}
 
-pub fn App.cancel_entry(edit self) { @entry.clear() }
+pub fn App.erase_char(edit self) {
+  if edit @mode is :typing(entry) and entry.size > 1 { _ = entry.pop() } else { @cancel() }
+}
 
 // An entry that's refused stays, to be corrected.
 pub fn App.finish_entry(edit self) {
-  if @entry.is_empty() { return }
-  number = @entry.to_int() else return @notice.add("Type a whole number, such as 6000 or -500.")
-  if @change((edit sheet) => sheet.set_cell(number)) { @entry.clear() }
+  :typing(entry) = @mode else return
+  number = entry.to_int() else return @notice.add("Type a whole number, such as 6000 or -500.")
+  if @change((edit sheet) => sheet.set_cell(number)) { @mode = :browsing }
 }
 
 pub fn App.clear_cell(edit self) { _ = @change((edit sheet) => sheet.set_cell(0)) }
@@ -127,10 +139,39 @@ pub fn App.next_exercise(edit self) {
   @notice = "This is another practice plan. Press u to get the last one back."
 }
 
+pub fn App.propose_ballast(edit self) {
+  claim @sheet == old @sheet
+
+  proposal = ballast.propose(@sheet.plan) catch misfit {
+    @notice =
+      "Ballast can't help yet, since the grain doesn't fit at {words.row_list([misfit.row])}."
+    return
+  }
+
+  flagged = limits.flagged_rows(limits.conditions(proposal))
+  if proposal != @sheet.plan {
+    @mode = :reviewing(proposal)
+  } else if flagged.is_empty() {
+    @notice = "The plan passes as it is."
+  } else {
+    @notice = "No better ballast was found. {words.advice(flagged)}"
+  }
+}
+
+pub fn App.accept_proposal(edit self) {
+  :reviewing(proposal) = replace(edit @mode, :browsing) else return
+  _ = @change((edit sheet) => sheet.plan = proposal)
+}
+
+// The sheet, with a proposal in place of its plan while there is one.
+pub fn App.shown_sheet(self) -> Sheet {
+  if @mode is :reviewing(proposal) { Sheet { ..@sheet, plan: proposal } } else { @sheet }
+}
+
 // Moving finishes an entry, as in a spreadsheet. The selection stops at the table's edges.
 pub fn App.move_selection(edit self, rows: Int, columns: Int) {
   @finish_entry()
-  if not @entry.is_empty() { return }
+  if @mode is :typing(_) { return }
   @sheet.row = (@sheet.row + rows).clamp(0, @sheet.plan.stages.size)
   @sheet.column = (@sheet.column + columns).clamp(0, compartment_count)
 }

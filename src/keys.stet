@@ -23,13 +23,21 @@ fn type_number(edit app: App) {
 }
 
 fn while_typing(edit app: App) {
+  type_number(edit app)
   if ui.is_pressed(:enter, help: "set") { app.finish_entry() }
-  if ui.is_pressed(:escape, help: "cancel") { app.cancel_entry() }
+  if ui.is_pressed(:escape, help: "cancel") { app.cancel() }
   if ui.is_pressed(:backspace, help: "erase") { app.erase_char() }
 }
 
-fn commands(edit app: App) {
+fn while_reviewing(edit app: App) {
+  if ui.is_pressed(:enter, help: "accept") { app.accept_proposal() }
+  if ui.is_pressed(:escape, help: "keep my plan") { app.cancel() }
+}
+
+fn while_browsing(edit app: App) {
+  type_number(edit app)
   if ui.is_pressed(:delete) or ui.is_pressed(:backspace) { app.clear_cell() }
+  if ui.is_pressed(:char('b'), help: "ballast") { app.propose_ballast() }
   if ui.is_pressed(:char('a'), help: "add stage") { app.add_stage() }
   if ui.is_pressed(:char('x'), help: "remove") { app.remove_stage() }
   if ui.is_pressed(:char('[')) { app.move_grain(-1) }
@@ -46,6 +54,9 @@ pub fn handle(edit app: App) {
   })
 
   move_around(edit app)
-  type_number(edit app)
-  if app.entry.is_empty() { commands(edit app) } else { while_typing(edit app) }
+  match app.mode {
+    :browsing => while_browsing(edit app)
+    :typing(_) => while_typing(edit app)
+    :reviewing(_) => while_reviewing(edit app)
+  }
 }

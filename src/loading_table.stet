@@ -1,7 +1,8 @@
 // Draws the table: a row for each stage, with its entries on the left and its results on the right.
 import extra/tui { Frame, Style }
-import ./app { Sheet, column_of, hours_column }
-import ./limits { Condition, End }
+import ./app { App, Sheet, column_of, hours_column }
+import ./limits { Condition, End, Problem }
+import ./plan { Plan }
 import ./ship { Compartment, compartment_count }
 import ./words
 
@@ -25,23 +26,22 @@ fn right_edge(frame: Frame, column: Int) -> Int {
   label_width + hours_width + column * cell_width(frame)
 }
 
-// A cell ends with a place for its flag, so that a flag doesn't depend on color.
-fn put_cell(
-  edit frame: Frame,
-  column: Int,
-  y: Int,
-  text: Str,
-  style: Style,
-  is_flagged: Bool = false,
-) {
+// A cell ends with a mark, so that its state doesn't depend on color.
+table Mark | sign: Str | color: tui.Color {
+  plain    | " "       | :usual
+  flagged  | "!"       | :red
+  proposed | "*"       | :magenta
+}
+
+fn flag_if(is_bad: Bool) -> Mark {
+  if is_bad { :flagged } else { :plain }
+}
+
+fn put_cell(edit frame: Frame, column: Int, y: Int, text: Str, style: Style, mark: Mark = :plain) {
   width = if column == hours_column { hours_width } else { cell_width(frame) }
   figure = if text.char_count() < width { text.pad_start(width - 1) } else { "#".repeat(width - 1) }
-  x = right_edge(frame, column) - width
-  if is_flagged {
-    frame.put(x, y, "{figure}!", Style { ..style, color: :red, bold: true, dim: false })
-  } else {
-    frame.put(x, y, "{figure} ", style)
-  }
+  marked = if mark is :plain { style } else { Style { ..style, color: mark.color, bold: true } }
+  frame.put(right_edge(frame, column) - width, y, "{figure}{mark.sign}", marked)
 }
 
 fn put_group(edit frame: Frame, first: Int, last: Int, title: Str, style: Style) {
@@ -70,21 +70,27 @@ fn put_headings(edit frame: Frame) {
 }
 
 // The start shows what's aboard, and a stage shows what it adds or removes.
-fn entry_text(sheet: Sheet, row: Size, place: Compartment) -> Text {
-  if row == 0 { return "{sheet.plan.start[Int(place)]}" }
-  tons = sheet.plan.stages[row - 1].moves[Int(place)]
-  if tons == 0 { "·" } else if tons > 0 { "+{tons}" } else { "{tons}" }
+fn entry_text(plan: Plan, row: Size, place: Compartment) -> Text {
+  if row == 0 { return "{plan.start[Int(place)]}" }
+  tons = plan.stages[row - 1].moves[Int(place)]
+  if tons == 0 { "·" } else { words.signed_tons(tons) }
 }
 
-fn put_entries(edit frame: Frame, y: Int, sheet: Sheet, row: Size, condition: Condition) {
+// `own` is the trainee's plan, which differs from the sheet's while a proposal is shown.
+fn put_entries(edit frame: Frame, y: Int, sheet: Sheet, own: Plan, row: Size, problems: [Problem]) {
   selected = if row == sheet.row { some(sheet.column) } else { none }
   hours = if row == 0 { "" } else { "{sheet.plan.stages[row - 1].hours}" }
   put_cell(edit frame, hours_column, y, hours, Style { reverse: selected == hours_column })
   for place in Compartment.all {
-    is_flagged =
-      condition.problems.has(:does_not_fit(place)) or condition.problems.has(:outruns_pump(place))
+    text = entry_text(sheet.plan, row, place)
+    mark: Mark = if text != entry_text(own, row, place) {
+      :proposed
+    } else {
+      flag_if(problems.has(:does_not_fit(place)) or problems.has(:outruns_pump(place)))
+    }
+
     style = Style { reverse: selected == column_of(place) }
-    put_cell(edit frame, column_of(place), y, entry_text(sheet, row, place), style, is_flagged)
+    put_cell(edit frame, column_of(place), y, text, style, mark)
   }
 }
 
@@ -96,44 +102,30 @@ fn put_results(edit frame: Frame, y: Int, condition: Condition) {
   }
 
   for end in End.all {
-    is_flagged = condition.problems.has(:too_deep(end)) or condition.problems.has(:too_shallow(end))
-    put_cell(
-      edit frame,
-      depth_column + Int(end),
-      y,
-      words.depth(end, afloat.depths),
-      Style {},
-      is_flagged,
-    )
+    depth = words.depth(end, afloat.depths)
+    mark =
+      flag_if(condition.problems.has(:too_deep(end)) or condition.problems.has(:too_shallow(end)))
+    put_cell(edit frame, depth_column + Int(end), y, depth, Style {}, mark)
   }
 
-  bending = words.bending_percent(afloat.peak.moment)
-  put_cell(
-    edit frame,
-    bending_column,
-    y,
-    bending,
-    Style {},
-    condition.problems.has(:bends_too_hard),
-  )
+  mark = flag_if(condition.problems.has(:bends_too_hard))
+  put_cell(edit frame, bending_column, y, words.bending_percent(afloat.peak.moment), Style {}, mark)
 }
 
 // Says what each compartment holds at the selected row.
 fn put_footer(edit frame: Frame, y: Int, row: Size, condition: Condition) {
-  frame.put(
-    0,
-    y,
-    if row == 0 { "At start" } else if row < 100 { "After {row}" } else { "After" },
-    muted,
-  )
+  label = if row == 0 { "At start" } else if row < 100 { "After {row}" } else { "After" }
+  frame.put(0, y, label, muted)
   for place in Compartment.all {
     tons = condition.contents[Int(place)]
     style = Style { color: if place.is_tank() { :cyan } else { :yellow } }
-    put_cell(edit frame, column_of(place), y, "{tons}", style, not place.can_hold(tons))
+    put_cell(edit frame, column_of(place), y, "{tons}", style, flag_if(not place.can_hold(tons)))
   }
 }
 
-pub fn draw(edit frame: Frame, sheet: Sheet, rows: [Condition], entry: Str) {
+// `rows` are the conditions of the plan that's shown.
+pub fn draw(edit frame: Frame, app: App, rows: [Condition]) {
+  sheet = app.shown_sheet()
   put_headings(edit frame)
 
   // A long plan scrolls, to keep the selected row near the middle.
@@ -143,11 +135,11 @@ pub fn draw(edit frame: Frame, sheet: Sheet, rows: [Condition], entry: Str) {
     y = heading_rows + row - first
     style = Style { color: if rows[row].passes() { :green } else { :red }, bold: row == sheet.row }
     frame.put(0, y, if row == 0 { "Start" } else { "{row}".pad_start(4) }, style)
-    put_entries(edit frame, y, sheet, row, rows[row])
+    put_entries(edit frame, y, sheet, app.sheet.plan, row, rows[row].problems)
     put_results(edit frame, y, rows[row])
   }
 
-  if not entry.is_empty() {
+  if app.mode is :typing(entry) {
     style = Style { reverse: true, bold: true, underline: true }
     put_cell(edit frame, sheet.column, heading_rows + sheet.row - first, entry, style)
   }
@@ -155,11 +147,7 @@ pub fn draw(edit frame: Frame, sheet: Sheet, rows: [Condition], entry: Str) {
   put_footer(edit frame, heading_rows + shown, sheet.row, rows[sheet.row])
   if shown < rows.size {
     position = "{first} above, {rows.size - first - shown} below"
-    frame.put(
-      right_edge(frame, bending_column) - position.size - 1,
-      heading_rows + shown,
-      position,
-      muted,
-    )
+    x = right_edge(frame, bending_column) - position.size - 1
+    frame.put(x, heading_rows + shown, position, muted)
   }
 }

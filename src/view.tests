@@ -118,3 +118,28 @@ test "n goes round the practice plans, and can be undone" {
   expect screen_after("nnn").contains("Filled from the bow")
   expect screen_after("5\rnu") == screen_after("5\r")
 }
+
+test "b shows a proposal beside the trainee's figures, and Escape drops it" {
+  screen = screen_after("nb{down}")
+  expect screen.contains("Proposal PASSES") and screen.contains("+6000 · ·* -800 +200*")
+  expect screen.contains("the plan passes. Stage 2 had Aft -500, Fore -500.")
+  expect screen_after("nb{escape}{down}") == screen_after("n{down}")
+}
+
+test "Enter accepts a proposal, and u takes it back" {
+  expect screen_after("nb\r").contains("poor ballast PASSES")
+  expect screen_after("nb\ru{down}") == screen_after("n{down}")
+  expect screen_after("nb\rb").contains("The plan passes as it is.")
+}
+
+test "the plan can't be edited under a proposal" {
+  expect screen_after("nb5ax]n{delete}u{escape}{down}") == screen_after("n{down}")
+}
+
+test "a proposal says when ballast isn't enough" {
+  expect screen_after("b").contains("Proposal FAILS at stage 4")
+  expect screen_after("b").contains("aren't enough. Try another order of holds")
+  expect screen_after("b\rb").contains("No better ballast was found.")
+  expect screen_after("1\rb").contains("the grain doesn't fit at stage 5.")
+  expect screen_after("xxxxx6000\rb").contains("The starting load is yours to correct.")
+}

@@ -57,6 +57,19 @@ pub fn verdict(flagged: [Size]) -> Text {
   if flagged.is_empty() { "PASSES" } else { "FAILS at {row_list(flagged)}" }
 }
 
+// What to try for the rows that ballast didn't mend.
+pub fn advice(flagged: [Size]) -> Str {
+  if flagged.has(0) {
+    "The starting load is yours to correct."
+  } else {
+    "Try another order of holds, smaller pours or more hours."
+  }
+}
+
+pub fn signed_tons(tons: Int) -> Text {
+  if tons > 0 { "+{tons}" } else { "{tons}" }
+}
+
 pub fn problem(found: Problem, plan: Plan, row: Size, condition: Condition) -> Text {
   match found {
     :does_not_fit(place) => {
