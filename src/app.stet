@@ -76,6 +76,7 @@ pub type Mode =
   | browsing
   | typing(Text)     // what has been typed into the selected cell, and isn't in the plan yet
   | reviewing(Plan)  // a ballast proposal, which is shown in place of the plan
+  | reading_help
 
 pub type App {
   pub readonly sheet: Sheet,
@@ -108,7 +109,9 @@ pub fn App.undo(edit self) {
   @sheet = earlier.into_owned()
 }
 
-// Drops an entry or a proposal.
+pub fn App.show_help(edit self) { @mode = :reading_help }
+
+// Drops an entry or a proposal, or closes the help.
 pub fn App.cancel(edit self) { @mode = :browsing }
 
 pub fn App.type_char(edit self, char: Char) {

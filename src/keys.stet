@@ -4,6 +4,11 @@ import ./app { App }
 
 const page_rows = 5
 
+// `greek` is what the same key sends while the keyboard is switched to Greek.
+fn is_letter_pressed(latin: Char, greek: Char, help: Str) -> Bool {
+  ui.is_pressed(:char(latin), help: help) or ui.is_pressed(:char(greek))
+}
+
 fn move_around(edit app: App) {
   if ui.is_pressed(:up) { app.move_selection(-1, 0) }
   if ui.is_pressed(:down) { app.move_selection(1, 0) }
@@ -34,17 +39,26 @@ fn while_reviewing(edit app: App) {
   if ui.is_pressed(:escape, help: "keep my plan") { app.cancel() }
 }
 
+fn while_reading_help(edit app: App) {
+  if ui.is_pressed(:escape, help: "back")
+      or ui.is_pressed(:char('?'))
+      or is_letter_pressed('q', ';', "") {
+    app.cancel()
+  }
+}
+
 fn while_browsing(edit app: App) {
   type_number(edit app)
   if ui.is_pressed(:delete) or ui.is_pressed(:backspace) { app.clear_cell() }
-  if ui.is_pressed(:char('b'), help: "ballast") { app.propose_ballast() }
-  if ui.is_pressed(:char('a'), help: "add stage") { app.add_stage() }
-  if ui.is_pressed(:char('x'), help: "remove") { app.remove_stage() }
+  if is_letter_pressed('b', 'β', "ballast") { app.propose_ballast() }
+  if is_letter_pressed('a', 'α', "add stage") { app.add_stage() }
+  if is_letter_pressed('x', 'χ', "remove") { app.remove_stage() }
   if ui.is_pressed(:char('[')) { app.move_grain(-1) }
   if ui.is_pressed(:char(']')) { app.move_grain(1) }
-  if ui.is_pressed(:char('n'), help: "next plan") { app.next_exercise() }
-  if ui.is_pressed(:char('u'), help: "undo") { app.undo() }
-  if ui.is_pressed(:char('q'), help: "quit") { ui.quit() }
+  if is_letter_pressed('n', 'ν', "next plan") { app.next_exercise() }
+  if is_letter_pressed('u', 'θ', "undo") { app.undo() }
+  if ui.is_pressed(:char('?'), help: "help") { app.show_help() }
+  if is_letter_pressed('q', ';', "quit") { ui.quit() }
 }
 
 pub fn handle(edit app: App) {
@@ -53,10 +67,11 @@ pub fn handle(edit app: App) {
     false
   })
 
-  move_around(edit app)
+  if app.mode is not :reading_help { move_around(edit app) }
   match app.mode {
     :browsing => while_browsing(edit app)
     :typing(_) => while_typing(edit app)
     :reviewing(_) => while_reviewing(edit app)
+    :reading_help => while_reading_help(edit app)
   }
 }

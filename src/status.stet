@@ -15,7 +15,7 @@ pub fn runs(app: App, conditions: [Condition]) -> List<Run> {
   }
 
   match app.mode {
-    :browsing => row_summary(app.sheet, conditions[app.sheet.row])
+    :browsing | :reading_help => row_summary(app.sheet, conditions[app.sheet.row])
     :typing(entry) => [
       Run { text: "{entry}_  ", style: Style { bold: true } },
       Run { text: entry_hint(app.sheet, conditions) },

@@ -2,6 +2,7 @@
 import extra/term_ui as ui
 import extra/tui { Style }
 import ./app { App }
+import ./help
 import ./keys
 import ./limits { Condition }
 import ./loading_table
@@ -21,7 +22,10 @@ pub fn show(edit app: App) {
       return ui.text("Please make the window at least {min_columns} by {min_rows}.")
     }
 
-    ui.column(width: :fixed(min(columns, max_columns)), height: :fill, () => main_screen(app, rows))
+    ui.column(width: :fixed(min(columns, max_columns)), height: :fill, () => {
+      if app.mode is :reading_help { help.show() } else { main_screen(app, rows) }
+      ui.key_help()
+    })
   })
 }
 
@@ -32,7 +36,6 @@ fn main_screen(app: App, rows: Size) {
   ship_pictures(conditions[sheet.row], rows)
   ui.canvas((edit frame) => loading_table.draw(edit frame, app, conditions))
   ui.column(height: :fixed(2), () => ui.styled_text(status.runs(app, conditions)))
-  ui.key_help()
 }
 
 // In a taller window, the pictures and the table share the extra rows.

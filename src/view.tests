@@ -143,3 +143,14 @@ test "a proposal says when ballast isn't enough" {
   expect screen_after("1\rb").contains("the grain doesn't fit at stage 5.")
   expect screen_after("xxxxx6000\rb").contains("The starting load is yours to correct.")
 }
+
+test "the help fits the smallest window, and leaves the plan alone" {
+  screen = screen_after("?")
+  expect screen.contains("The stern is 3.50 to 8.00 m deep.") and screen.contains("undo, quit")
+  expect not screen.contains("…")
+  expect screen_after("?x5{down}{escape}") == screen_after("")
+}
+
+test "the letters work on a Greek keyboard" {
+  expect screen_after("νβ\rααχθ") == screen_after("nb\raaxu")
+}
