@@ -35,6 +35,8 @@ fn main() -> u8 {
     return io.report(1, "cargo-hold: can't use the terminal: {e}")
   }
 
+  // Nothing is saved, so leave the table where the trainee can copy it.
+  Console.print(view.printout(app))
   match ending {
     :quit => 0
     :interrupted => 130  // as a shell reports Ctrl-C

@@ -18,6 +18,15 @@ test "q quits, and the terminal is put back" {
   expect Stdout.out.contains("Cargo")
 }
 
+test "the accepted plan is printed at the end, and a proposal isn't" {
+  run_as_written()
+  (typed, verdict) = each(("nb\rq", "PASSES"), ("nb\x03", "FAILS at stage 2"))
+  Stdin.after(1s, typed)
+  _ = main()
+  expect Stdout.out.contains("\nStart       0     0     0     0     0  2500  4000  2500  9000")
+  expect Stdout.out.ends_with("\n{verdict}\n")
+}
+
 test "Ctrl-C isn't a success" {
   run_as_written()
   Stdin.after(1s, "\x03")

@@ -1,6 +1,6 @@
 // What the screen shows.
 import extra/term_ui as ui
-import extra/tui { Style }
+import extra/tui { Frame, Style }
 import ./app { App }
 import ./help
 import ./keys
@@ -27,6 +27,17 @@ pub fn show(edit app: App) {
       ui.key_help()
     })
   })
+}
+
+// The whole table as plain text, with its verdict.
+pub fn printout(take app: App) -> Text {
+  app.cancel()
+  stage_count = app.sheet.plan.stages.size
+  app.move_selection(stage_count, 0)
+  conditions = limits.conditions(app.sheet.plan)
+  var frame = Frame.new((min_columns, loading_table.full_height(stage_count)))
+  loading_table.draw(edit frame, app, conditions)
+  "{frame.text().trim_end()}\n{words.verdict(limits.flagged_rows(conditions))}"
 }
 
 fn main_screen(app: App, rows: Size) {
