@@ -1,5 +1,5 @@
 // A Session runs the view with no terminal.
-import extra/tui { Frame }
+import ./app { Sheet }
 
 const up = "\x1b[A"
 const down = "\x1b[B"
@@ -153,4 +153,30 @@ test "the help fits the smallest window, and leaves the plan alone" {
 
 test "the letters work on a Greek keyboard" {
   expect screen_after("νβ\rααχθ") == screen_after("nb\raaxu")
+}
+
+// Adds up the table's entries one at a time, as a trainee would.
+fn tons_entered(sheet: Sheet) -> Int {
+  var tons = sheet.plan.start.sum()
+  for stage in sheet.plan.stages[..sheet.row] {
+    for moved in stage.moves { tons += moved }
+  }
+
+  tons
+}
+
+test "whatever keys are pressed, the selected row shows the tons entered" (
+  choices: List<u8>,
+  extra_columns: u8,
+  extra_rows: u8,
+) {
+  var app = App.new(), session = ui.Session.new((80 + extra_columns % 60, 24 + extra_rows % 30))
+  _ = session.render((edit provider) => with ui.View = edit provider { show(edit app) })
+  for choice in choices.first_items(40) {
+    events = session.active_events()
+    session.send_event(events[choice % events.size])
+    frame = session.render((edit provider) => with ui.View = edit provider { show(edit app) })
+    total = "{tons_entered(app.shown_sheet())}"
+    expect app.mode is :reading_help or total.size > 5 or frame.text().contains("{total} ")
+  }
 }

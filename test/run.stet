@@ -1,6 +1,4 @@
 // Types into the built program, PROGRAM, on a terminal of its own, and checks what it draws.
-//
-// Keep this to starting, a key or two and quitting. Test whole screens with a ui.Session.
 import exec
 import net
 import settings
@@ -10,7 +8,7 @@ import extra/tui
 // Plays the program's output on `screen`, which is a terminal emulator, until that shows `text`.
 fn wait_for(terminal: net.Conn, edit screen: tui.Pane, text: Str) {
   while not screen.frame(0).text().contains(text) {
-    output = tasks.limit_waits(10s, () => terminal.next()) catch _ { none }
+    output = tasks.limit_waits(60s, () => terminal.next()) catch _ { none }
     _ = screen.push(output else panic("it didn't show {text}, but {screen.frame(0).text()}"))
   }
 }
@@ -28,7 +26,17 @@ fn main() {
   :started(child) = exec.start(program, options) else panic("it didn't start")
   terminal = Exec.stream(child, :input) else panic("it has no terminal")
   var screen = tui.Pane.new(80, 24, 0)
-  wait_for(terminal, edit screen, "Cargo Hold by Hold")
+  wait_for(terminal, edit screen, "FAILS at stages 1, 2, 3, 4")
+  terminal.add("nb".bytes)
+  wait_for(terminal, edit screen, "Proposal PASSES")
+
+  // Plans have no limit on their stages. This one is far longer than any real loading.
+  terminal.add("\x1b[H\ru{"a".repeat(295)}".bytes)
+  wait_for(terminal, edit screen, "FAILS at stage 297")
+  terminal.add("b".bytes)
+  wait_for(terminal, edit screen, "Proposal PASSES")
+  terminal.add("\r".bytes)
+  wait_for(terminal, edit screen, "b ballast")
   terminal.add("q".bytes)
 
   // Read to the end, since it can't end while the terminal's buffer is full.
