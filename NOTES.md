@@ -4,7 +4,7 @@
 - **Which ship?** The spec gives no dimensions or limits, so there is one made-up practice ship, in
   src/ship.stet. Trainees can't change it.
 - **Should a plan be kept between runs?** The spec doesn't speak of files, so the program reads and
-  writes none.
+  writes none. It prints the table when it ends.
 - **Is trim limited?** The spec names only depth and bending limits. Each end has a least and a
   greatest depth, and trim is shown but has no limit of its own.
 - **How long does a pump run?** The trainee enters each stage's hours. The grain loader has no rate.
@@ -16,3 +16,21 @@
 3. A plan passes only when the start and every stage meet the depth and bending limits.
 4. A ballast proposal never overfills a tank, takes out water that isn't there, or outruns a pump.
 5. A ballast proposal changes only ballast, and only once the trainee accepts it.
+
+## Other rules
+- A stage is judged as it stands at its end.
+- A limit may be reached exactly. A depth that breaks a limit is never rounded onto it, and bending
+  is rounded up, so a figure always agrees with its flag.
+- A stage that overfills or overdraws a compartment, or outruns a pump, is kept as entered and
+  flagged, and fails the plan. While the contents don't fit, no depth or bending is shown.
+- A starting load that doesn't fit is refused.
+- Entries are whole numbers: up to 9999 tons in or out, and 1 to 99 hours. A new stage takes 6 hours.
+  A figure that's too wide for its cell shows as `#####`.
+- Each tank has its own pump, and all three can run at once.
+- A proposal first cuts the trainee's ballast to what the pumps and tanks allow. From there it tries
+  tank levels in steps of 100 t, and empty and full, so it can miss a plan that needs finer ones. It
+  prefers the fewest failed stages, then the least excess over the limits, and then the fewest tons
+  changed. So it may leave a stage right at a limit.
+- There's no proposal while the grain itself doesn't fit.
+- `[` and `]` swap only the grain of two stages. Ballast and hours stay where they are.
+- The letter keys also work while the keyboard is switched to Greek.

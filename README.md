@@ -1,4 +1,77 @@
 # Cargo Hold by Hold
 
 A loading table for the terminal, which shows how deep and how level a cargo ship sits, and how hard
-its hull bends, after every stage of loading.
+its hull bends, after every stage of loading. Enter tons of grain and ballast water, and it flags
+each stage that breaks a limit and proposes better ballast. The ship is a made-up box, for practice
+only.
+
+```
+Cargo Hold by Hold: Filled from the bow              FAILS at stages 1, 2, 3, 4
+          ⣀⣀⣀⣀⣀⣀⣀⣀⡀
+ stern    ⡇    ⢸  ⠈⠉⠉⠉⠉⠉⠉⢹⠉⠉⠉⠑⠒⠒⠒⠒⠒⢲⠒⠒⠒⠒⠤⠤⠤⠤⠤⢤⢤⣤⣤⣤⣤⣀⣀⣀⣀⣀⣀⣀⣀⣀⣀⡀         bow
+ 2.71 m!  ⡇    ⢸  No.5   ⢸  No.4   ⢸  No.3   ⢸⢸⣿No.2⣿⣿⣿⢸⢸⣿No.1⣿⣿⣿⢹⠉⠉⠉⢹ 8.26 m!
+⢝⢝⢝⢝⢝⢝⢝⢝⢝⢝⠧⠥⠥⠥⠥⠽⠥⠥⢅⣁⣁⣁⣁⣁⣁⣹⣁⣁⣁⡁⠁⠁⠁⠁⠁⢹⠁⠁⠁⠁⠁⠁⠁⠁⠁⢹⢹⣿⣿⣿⣿⣿⣿⣿⣿⢹⢹⣿⣿⣿⣿⣿⣿⣿⣿⢹⠁⠁⠁⢹⢝⢝⢝⢝⢝⢝⢝⢝⢝⢝
+⢕⢕⢕⢕⢕⢕⢕⢕⢕⢕⢕⢕⢕⢕⢕⢕⢕⢕⢕⢕⢕⢕⢕⢕⢕⢕⢕⢕⢕⠍⠉⠉⠉⠉⠉⠉⠉⠉⠉⠉⠒⠒⠒⠒⠒⠚⠚⠛⠛⠛⠛⠿⠿⠿⠿⠼⠼⠿⠿⠿⠿⢿⣿⣿⣿⣸⣀⣀⣀⣸⢕⢕⢕⢕⢕⢕⢕⢕⢕⢕
+⢕⢕⢕⢕⢕⢕⢕⢕⢕⢕⢕⢕⢕⢕⢕⢕⢕⢕⢕⢕⢕⢕⢕⢕⢕⢕⢕⢕⢕⢕⢕⢕⢕⢕⢕⢕⢕⢕⢕⢕⢕⢕⢕⢕⢕⢕⢕⢕⢕⢕⢕⢕⢕⢕⢕⢕⢕⢕⢕⢕⢕⢕⢕⢕⢕⢕⢕⢕⢕⢕⢕⢕⢕⢕⢕⢕⢕⢕⢕⢕
+ ballast  Aft ██████░░░░ Mid ███████████████░░░░░░░░░░ Fore ██████░░░
+hog limit ⠄ ⠄ ⠄ ⠄ ⠄ ⠄ ⠄ ⠄ ⠄ ⠄⣀⣄⣀⣄⣀⣄⣀⣄⣀⠄ ⠄ ⠄ ⠄ ⠄ ⠄ ⠄ ⠄ ⠄ ⠄ ⠄ ⠄ ⠄ ⠄ ⠄ ⠄
+          ⢀⣀⣀⣀⣀⣀⣠⣤⣤⣤⣶⣶⣶⣾⣿⣿⣿⣿⣿⣿⣿⣿⣿⣿⣿⣿⣿⣿⣿⣿⣿⣿⣷⣶⣦⣤⣤⣀⣀⡀                     hogs 78%
+                                                 ⠈⠉⠉⠙⠛⠛⠛⠛⠛⠛⠛⠛⠛⠛⠛⠉⠉⠉⠉⠉⠁ at 70 m
+sag limit ⠂ ⠂ ⠂ ⠂ ⠂ ⠂ ⠂ ⠂ ⠂ ⠂ ⠂ ⠂ ⠂ ⠂ ⠂ ⠂ ⠂ ⠂ ⠂ ⠂ ⠂ ⠂ ⠂ ⠂ ⠂ ⠂ ⠂ ⠂ ⠂ ⠂
+        ──── Grain in holds (t) ───── ── Ballast (t) ──        Depth (m)
+Stage h  No.5  No.4  No.3  No.2  No.1   Aft   Mid  Fore Total Stern   Bow  Bend
+Start       0     0     0     0     0  2500  4000  2500  9000  4.66  3.27   53%
+   1  6     ·     ·     ·     · +6000  -500  -800  -500 13200  3.15! 6.31  103%!
+   2  6     ·     ·     · +6000     ·  -500  -800  -500 17400  2.71! 8.26!  78%
+   3  6     ·     · +6000     ·     ·  -500  -800  -500 21600  3.36! 9.13!  73%
+   4  6     · +6000     ·     ·     ·  -500  -800  -500 25800  5.10  8.91! 107%!
+   5  6 +6000     ·     ·     ·     ·  -500  -800  -500 30000  7.92  7.61   73%
+After 2     0     0     0  6000  6000  1500  2400  1500
+Stage 2: 5.55 m down by the bow. The stern is shallower than 3.50 m. The bow is
+deeper than 8.00 m.
+b ballast  a add stage  x remove  n next plan  u undo  ? help  q quit
+```
+
+## Running it
+It needs a UTF-8 terminal of at least 80 by 24.
+
+    stet build
+    tmp/main
+
+It opens on a ship that's filled from the bow, which fails at four of its five stages. Press Down to
+watch each one. Press `b`, and the best ballast that it finds still fails at stage 4. Now press Esc,
+`n` for a better order of holds, `b` and Enter, and the plan passes.
+
+| Key | What it does |
+|-|-|
+| arrows, Tab, Home, End, Page Up, Page Down | Choose a cell. The pictures show its stage. |
+| a number, then Enter | Set the tons added (or with `-`, removed), the hours, or the starting load |
+| Delete | Clear the cell |
+| `a`, `x` | Add a stage below, or remove this one |
+| `[`, `]` | Load this stage's grain one stage earlier, or later |
+| `b` | Propose ballast. Enter accepts it, and Esc keeps your plan. |
+| `n` | Go to the next practice plan |
+| `u` | Undo |
+| `?` | Show the ship's figures, the limits and the keys |
+| `q` | Quit. Nothing is saved, so the table is printed for you to copy. |
+
+## What's proved
+- The tons in each compartment after any stage, and their total, equal the starting load, plus
+  everything added, less everything removed.
+- For any load that fits, the buoyancy equals the ship's weight and acts at the same place, and
+  neither end leaves the water or goes under it.
+- A plan passes only if, at the start and after every stage, everything fits, both ends are within
+  their depths, the calculated bending is within its limit at every whole meter, and the pumps keep
+  up. No stage that meets all of those is flagged.
+- A ballast proposal never overfills a tank, takes out water that isn't there or outruns a pump, and
+  it leaves the grain, the hours and the starting load alone. Asking for one doesn't change the plan.
+
+## What's only tested
+- The bending formula, which is proved only to give zero at both ends, and turning buoyancy into
+  meters of depth. Both are compared with a model that floats the hull slice by slice.
+- That a proposal is made, and that it's a good one. On two-stage plans and a coarse grid, the search
+  is compared with trying every choice of ballast.
+- The keys, undo, accepting a proposal, and all that's drawn or printed, including the verdict's
+  words.
+
+Each entry's range is checked as it's entered. A proposal takes about 25 ms for each stage.
