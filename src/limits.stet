@@ -126,14 +126,10 @@ pub proof fn a_plan_passes_only_if_every_row_does(plan: Plan, row: Size) {
   require flagged_rows(conditions(plan)).is_empty(), row <= plan.stages.size
   claim is_safe(plan.contents_by_row()[row])
   claim row == 0 or pumps_keep_up(plan.stages[row - 1])
-
-  prove conditions(plan)[row].passes()
 }
 
 pub proof fn no_good_row_is_flagged(plan: Plan, row: Size) {
   require flagged_rows(conditions(plan)).has(row)
   claim not is_safe(plan.contents_by_row()[row])
     or (row > 0 and not pumps_keep_up(plan.stages[row - 1]))
-
-  prove not conditions(plan)[row].passes()
 }
