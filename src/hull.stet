@@ -3,6 +3,8 @@
 // A box's buoyancy per meter is proportional to its depth, so it changes in a straight line from
 // stern to bow. Just one such line carries the ship's weight at the place where that weight acts.
 // The units are small enough that this takes only whole numbers, so nothing is rounded.
+part statics
+
 import ./ship { Compartment, Load, Span, Weight, beam, empty_ship, length, side_height }
 
 const sea_water_kg_per_cubic_meter = 1025
@@ -29,6 +31,10 @@ fn sum_of_weights(load: Load, effect: fn(Weight) -> Int) -> Int {
 pub fn depths(load: Load) -> Depths {
   // The buoyancy equals the weight.
   claim result.aft + result.fore == 2 * length * total_tons(load)
+
+  // In meters and kilograms: the sea water that the box displaces weighs what the ship does.
+  claim (result.aft + result.fore) * length * beam * 1025
+    == 2 * 100 * depth_units_per_cm * 1000 * total_tons(load)
 
   // It acts at the same place, since the two have the same moment about the stern.
   claim result.aft + 2 * result.fore == 3 * twice_moment_about_stern(load)
@@ -58,6 +64,8 @@ fn moment_aft_of(station: Station, weight: Weight) -> Int {
 // The bending moment, in moment units. It's positive where the hull hogs, with its ends drooping,
 // and negative where it sags.
 pub fn bending_at(load: Load, station: Station) -> Int {
+  claim result == moment_by_statics(load, station, 1)
+
   // Nothing holds the ends of a floating ship, so any moment left there would be an imbalance.
   claim if station == 0 or station == length { result == 0 }
 
@@ -85,13 +93,4 @@ pub fn peak_bending(load: Load) -> Peak {
 // Rounds a depth to the nearest centimeter.
 pub fn to_cm(depth: Int) -> Int {
   (depth + depth_units_per_cm / 2).floor_div(depth_units_per_cm)
-}
-
-spec fn total_tons(load: Load) -> Int {
-  empty_ship.sum(part => part.tons) + Compartment.all.sum(place => load[Int(place)])
-}
-
-spec fn twice_moment_about_stern(load: Load) -> Int {
-  empty_ship.sum(part => part.tons * (part.span.from + part.span.to))
-    + Compartment.all.sum(place => load[Int(place)] * (place.from + place.to))
 }
