@@ -3,11 +3,11 @@
 // Pumps are slow, so the cure for one stage may have to start several stages earlier. The search
 // therefore looks at the whole plan. It lays a grid over the three tanks' levels, and keeps the
 // best route to each point of that grid, one stage after another.
-import ./hull { Depths, depth_units_per_cm }
-import ./limits { End, max_bending, max_depth_cm, pump_limit, pumps_keep_up }
+import ./limits { pump_limit, pumps_keep_up }
 import ./plan { Plan, Stage }
+import ./profile { Profile }
 import ./pumping { has_same_grain_and_hours, tanks_fit }
-import ./ship { Compartment, Contents, Load, length, no_load }
+import ./ship { Compartment, Contents }
 
 pub const step_tons = 100
 
@@ -49,45 +49,6 @@ fn Grid.fill_tanks(self, point: Size, edit contents: Contents) {
   }
 }
 
-// The depths and the bending, both of which change in proportion to the tons in a tank.
-data Effect { depths: Depths, bending: List<Int> }
-
-fn effect_of(load: Load) -> Effect {
-  bending = List.filled_by(length + 1, station => hull.bending_at(load, station))
-  Effect { depths: hull.depths(load), bending }
-}
-
-fn Effect.add(edit self, other: Effect, times: Int) {
-  @depths.aft += times * other.depths.aft
-  @depths.fore += times * other.depths.fore
-  for station, moment in other.bending { @bending[station] += times * moment }
-}
-
-const effects_per_ton: List<Effect> = tanks.map(tank => {
-  var one_ton: Contents = no_load
-  one_ton[Int(tank)] = 1
-  var effect = effect_of(one_ton)
-  effect.add(effect_of(no_load), -1)
-  effect
-})
-
-// How far the ship is past its limits, in thousandths of each. It's 0 only if it meets them all.
-fn Effect.overshoot(self) -> Int {
-  var peak = 0
-  for moment in @bending { peak = max(peak, moment.abs()) }
-
-  var total = thousandths(peak - max_bending, max_bending)
-  for end in End.all {
-    (least, most) = (end.min_depth_cm * depth_units_per_cm, max_depth_cm * depth_units_per_cm)
-    total += thousandths(least - end.depth(@depths), least)
-      + thousandths(end.depth(@depths) - most, most)
-  }
-
-  total
-}
-
-fn thousandths(excess: Int, limit: Int) -> Int { (max(excess, 0) * 1000).ceil_div(limit) }
-
 // Extends each route by running one tank's pump through a stage. Each pump is independent of the
 // others, so doing this for each tank in turn tries every combination of them.
 fn run_pump(
@@ -121,17 +82,12 @@ fn run_pump(
 // Adds to each route the cost of ending a stage at its point.
 fn charge_for_limits(edit routes: List<Route?>, grid: Grid, planned: Contents) {
   var contents = planned
-  var effect = effect_of(planned)
+  var profile = Profile.new(planned)
   for point in 0..routes.size {
     edit route = routes[point] else continue
-    previous = contents
     grid.fill_tanks(point, edit contents)
-    for axis, tank in tanks {
-      change = contents[Int(tank)] - previous[Int(tank)]
-      if change != 0 { effect.add(effects_per_ton[axis], change) }
-    }
-
-    overshoot = effect.overshoot()
+    profile.reload(contents)
+    overshoot = limits.overshoot(profile)
     route.cost.overshoot += overshoot
     if overshoot > 0 { route.cost.failed_stages += 1 }
   }

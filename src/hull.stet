@@ -39,14 +39,26 @@ pub fn depths(load: Load) -> Depths {
   // It acts at the same place, since the two have the same moment about the stern.
   claim result.aft + 2 * result.fore == 3 * twice_moment_about_stern(load)
 
+  claim result.aft == aft_depth(load) and result.fore == fore_depth(load)
+
   // Neither end leaves the water or goes under it, which would bend the straight line.
   claim 0 < result.aft < side_height * 100 * depth_units_per_cm
   claim 0 < result.fore < side_height * 100 * depth_units_per_cm
 
   Depths {
-    aft: sum_of_weights(load, w => w.tons * (4 * length - 3 * (w.span.from + w.span.to))),
-    fore: sum_of_weights(load, w => w.tons * (3 * (w.span.from + w.span.to) - 2 * length)),
+    aft: sum_of_weights(load, weight => weight.tons * depths_per_ton(weight.span).aft),
+    fore: sum_of_weights(load, weight => weight.tons * depths_per_ton(weight.span).fore),
   }
+}
+
+fn depths_per_ton(span: Span) -> Depths {
+  twice_middle = span.from + span.to
+  Depths { aft: 4 * length - 3 * twice_middle, fore: 3 * twice_middle - 2 * length }
+}
+
+// The moment about a station of the buoyancy aft of it.
+fn moment_of_water(station: Station, keel: Depths) -> Int {
+  station * station * (3 * length * keel.aft + (keel.fore - keel.aft) * station)
 }
 
 // The moment about a station of as much of this weight as lies aft of it.
@@ -58,7 +70,8 @@ fn moment_aft_of(station: Station, weight: Weight) -> Int {
   }
 
   // This division is exact for each of the ship's spans.
-  weight.tons * (moment_units_per_ton_meter / (2 * (to - from))) * (station - from).pow(2)
+  weight.tons * (moment_units_per_ton_meter / (2 * (to - from))) * (station - from)
+    * (station - from)
 }
 
 // The bending moment, in moment units. It's positive where the hull hogs, with its ends drooping,
@@ -69,25 +82,16 @@ pub fn bending_at(load: Load, station: Station) -> Int {
   // Nothing holds the ends of a floating ship, so any moment left there would be an imbalance.
   claim if station == 0 or station == length { result == 0 }
 
-  Depths { aft, fore } = depths(load)
-  buoyancy = station * station * (3 * length * aft + (fore - aft) * station)
-  sum_of_weights(load, weight => moment_aft_of(station, weight)) - buoyancy
+  sum_of_weights(load, weight => moment_aft_of(station, weight))
+    - moment_of_water(station, depths(load))
 }
 
-// Where the hull bends hardest, and its moment there.
-pub data Peak { station: Station, moment: Int }
+// How much the bending changes for each ton that's put in a compartment.
+pub fn bending_per_ton(place: Compartment, station: Station) -> Int {
+  claim result == moment_of_one_ton(place, station) by { cases place }
 
-pub fn peak_bending(load: Load) -> Peak {
-  claim result.moment == bending_at(load, result.station)
-  claim every station in 0..=length { bending_at(load, station).abs() <= result.moment.abs() }
-
-  var peak = Peak { station: 0, moment: bending_at(load, 0) }
-  for station in 1..length + 1 {
-    moment = bending_at(load, station)
-    if moment.abs() > peak.moment.abs() { peak = Peak { station, moment } }
-  }
-
-  peak
+  moment_aft_of(station, Weight { span: place.span(), tons: 1 })
+    - moment_of_water(station, depths_per_ton(place.span()))
 }
 
 // Rounds a depth to the nearest centimeter.

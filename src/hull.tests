@@ -1,4 +1,7 @@
+import ./profile { Peak, Profile }
 import ./ship { no_load }
+
+fn peak_bending(load: Load) -> Peak { Profile.new(load).peak() }
 
 fn depths_in_cm(load: Load) -> (Int, Int) { (to_cm(depths(load).aft), to_cm(depths(load).fore)) }
 

@@ -1,6 +1,7 @@
 // The limits, and whether each stage of a plan meets them.
-import ./hull { Depths, Peak, depth_units_per_cm, moment_units_per_ton_meter }
+import ./hull { Depths, depth_units_per_cm, moment_units_per_ton_meter }
 import ./plan { Hours, Plan, Stage }
+import ./profile { Peak, Profile }
 import ./ship { Compartment, Contents, Load, compartment_count }
 
 // Shallower than this, the propeller comes out of the water or the bow slams.
@@ -28,6 +29,10 @@ pub type Problem =
   | bends_too_hard
 
 pub data Afloat { load: Load, depths: Depths, peak: Peak }
+
+pub fn Afloat.new(profile: Profile) -> Afloat {
+  Afloat { load: profile.load, depths: profile.depths, peak: profile.peak() }
+}
 
 // The ship at one row of the table. It has no depth or bending if its contents can't be carried.
 pub data Condition { contents: Contents, afloat: Afloat?, problems: List<Problem> }
@@ -76,6 +81,27 @@ fn limit_problems(afloat: Afloat) -> List<Problem> {
   problems
 }
 
+// How far the ship is past its limits, in thousandths of each. The search for ballast steers by
+// this.
+pub fn overshoot(profile: Profile) -> Int {
+  claim result >= 0
+  claim if condition_of(profile.load) returns flags { (result == 0) == flags.passes() }
+
+  prove profile == Profile.new(profile.load) by { profile.depends_only_on_its_load() }
+  afloat = Afloat.new(profile)
+  var total = thousandths(afloat.peak.moment.abs() - max_bending, max_bending)
+  for end in End.all {
+    (least, most) = (end.min_depth_cm * depth_units_per_cm, max_depth_cm * depth_units_per_cm)
+    total += thousandths(least - end.depth(afloat.depths), least)
+      + thousandths(end.depth(afloat.depths) - most, most)
+  }
+
+  prove (total == 0) == limit_problems(afloat).is_empty()
+  total
+}
+
+fn thousandths(excess: Int, limit: Int) -> Int { (max(excess, 0) * 1000).ceil_div(limit) }
+
 fn condition_of(contents: Contents) -> Condition {
   claim result.contents == contents
   claim result.passes() == is_safe(contents)
@@ -86,7 +112,7 @@ fn condition_of(contents: Contents) -> Condition {
     return Condition { contents, afloat: none, problems }
   }
 
-  afloat = Afloat { load, depths: hull.depths(load), peak: hull.peak_bending(load) }
+  afloat = Afloat.new(Profile.new(load))
   Condition { contents, afloat, problems: limit_problems(afloat) }
 }
 

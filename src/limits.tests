@@ -24,6 +24,11 @@ test "a limit may be reached, but not passed by a single ton" {
   expect problems_with([6000, 6000, 6000, 6000, 6000, 145, 0, 0]) == [:too_deep(:aft)]
 }
 
+test "the search's measure is zero right up to a limit, and not a ton past it" {
+  expect overshoot(Profile.new([6000, 6000, 6000, 6000, 6000, 144, 0, 0])) == 0
+  expect overshoot(Profile.new([6000, 6000, 6000, 6000, 6000, 145, 0, 0])) == 1
+}
+
 test "contents that can't be carried have no depth" {
   condition = condition_of([6001, 0, 0, 0, 0, 0, -1, 0])
   expect condition.problems == [:does_not_fit(:hold_5), :does_not_fit(:mid_tank)]

@@ -1,8 +1,9 @@
 // Pictures of the ship at one stage. The stern is on the left.
 import extra/tui { Frame, Style }
 import ./dots { Dots }
-import ./hull { Peak, to_cm }
+import ./hull { to_cm }
 import ./limits { Afloat, End, Problem, max_bending }
+import ./profile { Peak }
 import ./ship { Compartment, length, side_height }
 import ./words
 

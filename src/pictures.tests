@@ -1,8 +1,6 @@
 import ./ship { Load }
 
-fn afloat_with(load: Load) -> Afloat {
-  Afloat { load, depths: hull.depths(load), peak: hull.peak_bending(load) }
-}
+fn afloat_with(load: Load) -> Afloat { Afloat.new(profile.Profile.new(load)) }
 
 fn outline_of(load: Load, rows: Size) -> Outline {
   Outline.new(Frame.new((80, rows)), Dots.new(80, rows), afloat_with(load))

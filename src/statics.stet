@@ -11,6 +11,15 @@ spec fn twice_moment_about_stern(load: Load) -> Int {
     + Compartment.all.sum(place => load[Int(place)] * (place.from + place.to))
 }
 
+// The two balances that `depths` claims, solved for each end.
+pub spec fn aft_depth(load: Load) -> Int {
+  4 * length * total_tons(load) - 3 * twice_moment_about_stern(load)
+}
+
+pub spec fn fore_depth(load: Load) -> Int {
+  3 * twice_moment_about_stern(load) - 2 * length * total_tons(load)
+}
+
 spec fn square_if_positive(n: Int) -> Int {
   if n > 0 { n * n } else { 0 }
 }
@@ -26,7 +35,7 @@ spec fn moment_of_weight(tons: Int, from: Int, to: Int, at: Int, parts: Int) -> 
 // The bending as a textbook gives it, at `at / parts` meters from the stern: the moment of the
 // weights aft of there, less that of the water. It's in moment units, times parts³.
 pub spec fn moment_by_statics(load: Load, at: Int, parts: Int) -> Int {
-  Depths { aft, fore } = depths(load)
+  (aft, fore) = (aft_depth(load), fore_depth(load))
   empty_ship.sum(part => moment_of_weight(part.tons, part.span.from, part.span.to, at, parts))
     + Compartment.all.sum(
       place => moment_of_weight(load[Int(place)], place.from, place.to, at, parts)
@@ -97,4 +106,25 @@ proof fn one_weight_turns(tons: Int, from: Int, to: Int, at: Int) {
 proof fn square_turns(n: Int) {
   claim square_if_positive(n - 1) - 2 * square_if_positive(n) + square_if_positive(n + 1)
     == (n + 1).clamp(0, 2)
+}
+
+pub spec fn moment_of_one_ton(place: Compartment, at: Int) -> Int {
+  (aft, fore) = (4 * length - 3 * (place.from + place.to), 3 * (place.from + place.to) - 2 * length)
+  moment_of_weight(1, place.from, place.to, at, 1)
+    - at * at * (3 * length * aft + (fore - aft) * at)
+}
+
+pub proof fn bending_is_linear(before: Load, after: Load, place: Compartment, at: Int) {
+  require every other in 0..ship.compartment_count {
+    other == Int(place) or after[other] == before[other]
+  }
+
+  spec change = after[Int(place)] - before[Int(place)]
+  claim moment_by_statics(after, at, 1)
+      == moment_by_statics(before, at, 1) + change * moment_of_one_ton(place, at) by {
+    spec per_ton = depths_per_ton(place.span())
+    prove aft_depth(after) == aft_depth(before) + change * per_ton.aft by { cases place }
+    prove fore_depth(after) == fore_depth(before) + change * per_ton.fore by { cases place }
+    cases place
+  }
 }
