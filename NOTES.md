@@ -21,6 +21,8 @@
 - A stage is judged as it stands at its end.
 - A limit may be reached exactly. A depth that breaks a limit is never rounded onto it, and bending
   is rounded up, so a figure always agrees with its flag.
+- The bending is judged all along the hull, and not just at whole meters. Its peak is rounded up by
+  less than 0.1 t·m, so a stage that comes that close to the limit may be flagged.
 - A stage that overfills or overdraws a compartment, or outruns a pump, is kept as entered and
   flagged, and fails the plan. While the contents don't fit, no depth or bending is shown.
 - A starting load that doesn't fit is refused.

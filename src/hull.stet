@@ -3,8 +3,9 @@
 // A box's buoyancy per meter is proportional to its depth, so it changes in a straight line from
 // stern to bow. Just one such line carries the ship's weight at the place where that weight acts.
 // The units are small enough that this takes only whole numbers, so nothing is rounded.
-part statics
+part statics, proofs/hull
 
+import ./arc { Arc, Fraction }
 import ./ship { Compartment, Load, Span, Weight, beam, empty_ship, length, side_height }
 
 const sea_water_kg_per_cubic_meter = 1025
@@ -15,8 +16,14 @@ pub const depth_units_per_cm = sea_water_kg_per_cubic_meter * beam * length * le
 // A cubic curve over the hull's length has whole values in these units.
 pub const moment_units_per_ton_meter = 6 * length * length * length
 
+// Between two stations, the bending is never this much more than at the harder bent of them.
+pub const max_bow = 50 * moment_units_per_ton_meter
+
 // A whole number of meters forward of the stern.
 pub type Station = Int where 0 <= it <= length
+
+// The meter of hull that begins at this station.
+pub type Meter = Int where 0 <= it < length
 
 // How deep the keel is at each end, in depth units.
 pub data Depths { aft: Int, fore: Int }
@@ -92,6 +99,33 @@ pub fn bending_per_ton(place: Compartment, station: Station) -> Int {
 
   moment_aft_of(station, Weight { span: place.span(), tons: 1 })
     - moment_of_water(station, depths_per_ton(place.span()))
+}
+
+// The bending along one meter, given the moments at its ends. It bows away from a straight line
+// wherever the weight on that meter differs from its buoyancy.
+pub fn arc_along(load: Load, meter: Meter, from: Int, to: Int) -> Arc {
+  proved require from == moment_by_statics(load, meter, 1),
+    to == moment_by_statics(load, meter + 1, 1)
+  claim every along: Fraction { result.scaled_height(along) == moment_at(load, meter, along) }
+  claim result.twist.abs() < side_height * 100 * depth_units_per_cm
+
+  Depths { aft, fore } = depths(load)
+  weight = sum_of_weights(load, w => {
+    if w.span.from <= meter < w.span.to {
+      w.tons * (moment_units_per_ton_meter / (2 * (w.span.to - w.span.from)))
+    } else {
+      0
+    }
+  })
+
+  lift = 3 * length * aft + (fore - aft) * (3 * meter + 1) - weight
+  prove lift == lift_on(load, meter)
+  curve = Arc { from, to, lift, twist: fore - aft }
+  prove every along: Fraction { curve.scaled_height(along) == moment_at(load, meter, along) } by {
+    statics_follows_an_arc(load, meter, along)
+  }
+
+  curve
 }
 
 // Rounds a depth to the nearest centimeter.

@@ -93,7 +93,8 @@ test "depths and bending match a hull that's floated slice by slice" (shares: [u
     expect (ton_meters - model.ton_meters[station * slices_per_meter]).abs() < 1.0
   }
 
-  // Between two stations, the hull bends at most a little more than at the worst of them.
+  // The peak may be between two stations. The model's slices miss it by less than half a ton-meter.
   peak = F64(peak_bending(contents).moment.abs()) / F64(moment_units_per_ton_meter)
-  expect model.ton_meters.all(moment => moment.abs() < peak + 50.0)
+  expect model.ton_meters.all(moment => moment.abs() < peak + 0.01)
+  expect model.ton_meters.any(moment => moment.abs() > peak - 0.6)
 }

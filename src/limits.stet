@@ -1,7 +1,7 @@
 // The limits, and whether each stage of a plan meets them.
 import ./hull { Depths, depth_units_per_cm, moment_units_per_ton_meter }
 import ./plan { Hours, Plan, Stage }
-import ./profile { Peak, Profile }
+import ./profile { Peak, Profile, peak_rounding }
 import ./ship { Compartment, Contents, Load, compartment_count }
 
 // Shallower than this, the propeller comes out of the water or the bow slams.
@@ -39,15 +39,21 @@ pub data Condition { contents: Contents, afloat: Afloat?, problems: List<Problem
 
 pub fn Condition.passes(self) -> Bool { @problems.is_empty() }
 
-// The rules again, in plain numbers, for the claims.
-pub spec fn is_safe(contents: Contents) -> Bool {
+// The rules again, in plain numbers, for the claims. The bending's limit is in tenths of a
+// ton-meter.
+spec fn meets_limits(contents: Contents, bending_limit: Int) -> Bool {
   (every place in Compartment.all { 0 <= contents[Int(place)] <= place.capacity })
-    and 350 * depth_units_per_cm <= hull.depths(contents).aft <= 800 * depth_units_per_cm
-    and 250 * depth_units_per_cm <= hull.depths(contents).fore <= 800 * depth_units_per_cm
-    and every station in 0..=180 {
-      hull.bending_at(contents, station).abs() <= 100_000 * moment_units_per_ton_meter
+    and 350 * depth_units_per_cm <= hull.aft_depth(contents) <= 800 * depth_units_per_cm
+    and 250 * depth_units_per_cm <= hull.fore_depth(contents) <= 800 * depth_units_per_cm
+    and every meter in 0..180 {
+      hull.meter_is_within(contents, meter, bending_limit * moment_units_per_ton_meter / 10)
     }
 }
+
+pub spec fn is_safe(contents: Contents) -> Bool { meets_limits(contents, 1_000_000) }
+
+// Safe, even once the bending has been rounded up.
+pub spec fn is_clearly_safe(contents: Contents) -> Bool { meets_limits(contents, 999_999) }
 
 pub spec fn pumps_keep_up(stage: Stage) -> Bool {
   every place in Compartment.all {
@@ -88,15 +94,14 @@ pub fn overshoot(profile: Profile) -> Int {
   claim if condition_of(profile.load) returns flags { (result == 0) == flags.passes() }
 
   prove profile == Profile.new(profile.load) by { profile.depends_only_on_its_load() }
-  afloat = Afloat.new(profile)
-  var total = thousandths(afloat.peak.moment.abs() - max_bending, max_bending)
+  var total = thousandths(profile.rough_peak(max_bending) - max_bending, max_bending)
   for end in End.all {
     (least, most) = (end.min_depth_cm * depth_units_per_cm, max_depth_cm * depth_units_per_cm)
-    total += thousandths(least - end.depth(afloat.depths), least)
-      + thousandths(end.depth(afloat.depths) - most, most)
+    total += thousandths(least - end.depth(profile.depths), least)
+      + thousandths(end.depth(profile.depths) - most, most)
   }
 
-  prove (total == 0) == limit_problems(afloat).is_empty()
+  prove if Afloat.new(profile) returns afloat { (total == 0) == limit_problems(afloat).is_empty() }
   total
 }
 
@@ -104,7 +109,8 @@ fn thousandths(excess: Int, limit: Int) -> Int { (max(excess, 0) * 1000).ceil_di
 
 fn condition_of(contents: Contents) -> Condition {
   claim result.contents == contents
-  claim result.passes() == is_safe(contents)
+  claim if result.passes() { is_safe(contents) }
+  claim if is_clearly_safe(contents) { result.passes() }
 
   load = Load.of(contents) else {
     misfits = Compartment.all.filter(place => not place.can_hold(contents[Int(place)]))
@@ -113,16 +119,34 @@ fn condition_of(contents: Contents) -> Condition {
   }
 
   afloat = Afloat.new(Profile.new(load))
+  prove if afloat.peak.moment.abs() <= max_bending {
+    every meter in 0..180 { hull.meter_is_within(load, meter, max_bending) }
+  } by {
+    prove every meter in 0..180 { hull.meter_is_within(load, meter, max_bending) } by {
+      hull.within_a_wider_limit(load, meter, afloat.peak.moment.abs(), max_bending)
+    }
+  }
+
+  proof if is_clearly_safe(contents) {
+    afloat.peak.is_barely_over(load, max_bending - peak_rounding)
+  }
+
   Condition { contents, afloat, problems: limit_problems(afloat) }
 }
 
 // The ship's condition at the start, and then after each stage.
 pub fn conditions(plan: Plan) -> List<Condition> {
   claim result.size == plan.stages.size + 1
+  claim every row, condition in result { condition.contents == plan.contents_by_row()[row] }
+
   claim every row, condition in result {
-    condition.contents == plan.contents_by_row()[row]
-      and condition.passes()
-        == (is_safe(condition.contents) and (row == 0 or pumps_keep_up(plan.stages[row - 1])))
+    if row > 0 and not pumps_keep_up(plan.stages[row - 1]) {
+      not condition.passes()
+    } else if condition.passes() {
+      is_safe(condition.contents)
+    } else {
+      not is_clearly_safe(condition.contents)
+    }
   }
 
   var rows = List<Condition>()
@@ -156,6 +180,6 @@ pub proof fn a_plan_passes_only_if_every_row_does(plan: Plan, row: Size) {
 
 pub proof fn no_good_row_is_flagged(plan: Plan, row: Size) {
   require flagged_rows(conditions(plan)).has(row)
-  claim not is_safe(plan.contents_by_row()[row])
+  claim not is_clearly_safe(plan.contents_by_row()[row])
     or (row > 0 and not pumps_keep_up(plan.stages[row - 1]))
 }

@@ -24,6 +24,20 @@ test "a limit may be reached, but not passed by a single ton" {
   expect problems_with([6000, 6000, 6000, 6000, 6000, 145, 0, 0]) == [:too_deep(:aft)]
 }
 
+// By exact fractions, this sags by 100,005 t·m at 98.27 m, and by 99,987 with a ton less in hold 3.
+test "bending past the limit is flagged, though it's within it at every whole meter" {
+  sagging: Load = [0, 0, 5943, 2095, 0, 2000, 4000, 1000]
+  for station in 0..=180 {
+    expect hull.bending_at(sagging, station).abs() <= max_bending
+  }
+
+  expect problems_with(sagging) == [:bends_too_hard] and overshoot(Profile.new(sagging)) == 1
+  expect problems_with([0, 0, 5942, 2095, 0, 2000, 4000, 1000]) == []
+
+  peak = Profile.new(sagging).peak()
+  expect peak.moment / moment_units_per_ton_meter == -100_005 and peak.nearest_station() == 98
+}
+
 test "the search's measure is zero right up to a limit, and not a ton past it" {
   expect overshoot(Profile.new([6000, 6000, 6000, 6000, 6000, 144, 0, 0])) == 0
   expect overshoot(Profile.new([6000, 6000, 6000, 6000, 6000, 145, 0, 0])) == 1

@@ -3,7 +3,6 @@ import extra/tui { Frame, Style }
 import ./dots { Dots }
 import ./hull { to_cm }
 import ./limits { Afloat, End, Problem, max_bending }
-import ./profile { Peak }
 import ./ship { Compartment, length, side_height }
 import ./words
 
@@ -155,7 +154,7 @@ pub fn bending_chart(edit frame: Frame, afloat: Afloat) {
   frame.put(0, (zero - 1 - limit) / 4, "hog limit", muted)
   frame.put(0, (zero + limit) / 4, "sag limit", muted)
 
-  Peak { station, moment } = afloat.peak
+  (station, moment) = (afloat.peak.nearest_station(), afloat.peak.moment)
   (x, y) = (frame.columns - margin + 1, frame.rows / 2 - 1)
   style = if moment.abs() > max_bending { alarm } else { Style { bold: true } }
   frame.put(x, y, "{words.bending_verb(moment)} {words.bending_percent(moment)}", style)

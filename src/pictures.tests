@@ -1,4 +1,5 @@
 import ./ship { Load }
+import ./profile
 
 fn afloat_with(load: Load) -> Afloat { Afloat.new(profile.Profile.new(load)) }
 

@@ -27,6 +27,7 @@ spec fn square_if_positive(n: Int) -> Int {
 // A weight of w tons a meter that begins x meters aft has a moment of w × x² / 2. One that has
 // ended is that, less another that begins where it ends.
 spec fn moment_of_weight(tons: Int, from: Int, to: Int, at: Int, parts: Int) -> Int {
+  opaque
   if from >= to { return 0 }
   tons * (moment_units_per_ton_meter / (2 * (to - from))) * parts
     * (square_if_positive(at - from * parts) - square_if_positive(at - to * parts))
@@ -35,13 +36,20 @@ spec fn moment_of_weight(tons: Int, from: Int, to: Int, at: Int, parts: Int) -> 
 // The bending as a textbook gives it, at `at / parts` meters from the stern: the moment of the
 // weights aft of there, less that of the water. It's in moment units, times parts³.
 pub spec fn moment_by_statics(load: Load, at: Int, parts: Int) -> Int {
-  (aft, fore) = (aft_depth(load), fore_depth(load))
+  moment_of_weights(load, at, parts)
+    - moment_of_buoyancy(aft_depth(load), fore_depth(load), at, parts)
+}
+
+spec fn moment_of_weights(load: Load, at: Int, parts: Int) -> Int {
   empty_ship.sum(part => moment_of_weight(part.tons, part.span.from, part.span.to, at, parts))
     + Compartment.all.sum(
       place => moment_of_weight(load[Int(place)], place.from, place.to, at, parts)
     )
-    - moment_units_per_ton_meter / (2 * length * length) * aft * at * at * parts
-    - moment_units_per_ton_meter / (6 * length * length * length) * (fore - aft) * at * at * at
+}
+
+spec fn moment_of_buoyancy(aft: Int, fore: Int, at: Int, parts: Int) -> Int {
+  moment_units_per_ton_meter / (2 * length * length) * aft * at * at * parts
+    + moment_units_per_ton_meter / (6 * length * length * length) * (fore - aft) * at * at * at
 }
 
 // The tons on the meter of hull that begins here, in 180ths.
@@ -51,6 +59,7 @@ spec fn weight_on_meter(load: Load, meter: Int) -> Int {
 }
 
 spec fn share_on_meter(tons: Int, from: Int, to: Int, meter: Int) -> Int {
+  opaque
   if from <= meter < to { tons * (180 / (to - from)) } else { 0 }
 }
 
@@ -127,4 +136,14 @@ pub proof fn bending_is_linear(before: Load, after: Load, place: Compartment, at
     prove fore_depth(after) == fore_depth(before) + change * per_ton.fore by { cases place }
     cases place
   }
+}
+
+// The bending part of the way along a meter, times that fraction's scale.
+pub spec fn moment_at(load: Load, meter: Int, along: Fraction) -> Int {
+  moment_by_statics(load, meter * along.parts + along.part, along.parts)
+}
+
+// Whether the bending is within this many moment units along the whole of a meter.
+pub spec fn meter_is_within(load: Load, meter: Int, limit: Int) -> Bool {
+  every along: Fraction { moment_at(load, meter, along).abs() <= limit * along.scale() }
 }
