@@ -1,5 +1,6 @@
 import ./plan { Hours, Move }
 import ./practice { exercises }
+import ./hull
 
 fn flagged(checked: Plan) -> List<Size> { limits.flagged_rows(limits.conditions(checked)) }
 
@@ -130,4 +131,156 @@ test "the search's own answer is pumpable, and no worse than the plan" (sketches
   found = search(planned, coarse_step)
   expect pumping.as_far_as_possible(found) == found
   expect flagged(found).size <= flagged(planned).size
+}
+
+// The tests below use the step that trainees get, with odd tons, and loads that are near a limit.
+type Grain = Int where 0 <= it <= 6000
+type EndTank = Int where 0 <= it <= 2500
+type MidTank = Int where 0 <= it <= 4000
+type Pumped = Int where -700 <= it <= 700
+type Beyond = Int where 0 <= it <= 6000
+
+data Water { aft: EndTank, mid: MidTank, fore: EndTank }
+
+// A stage whose grain heads for `toward`, and stops this far beyond the last load that passes.
+data Pour { toward: [Grain; 5], beyond: Beyond, ballast: [Pumped; 3] }
+
+// Of 6000 steps from half full holds to the pour's grain.
+fn part_way(before: Contents, pour: Pour, steps: Int) -> Contents {
+  var contents = before
+  for at, tons in pour.toward {
+    contents[at] = 3000 + (tons - 3000) * min(steps, 6000) / 6000
+  }
+
+  contents
+}
+
+fn near_a_limit(before: Contents, pour: Pour) -> Contents {
+  var passing = 0, failing = 6001
+  while failing - passing > 1 {
+    middle = (passing + failing) / 2
+    if flagged(Plan { start: part_way(before, pour, middle) }) == [] {
+      passing = middle
+    } else {
+      failing = middle
+    }
+  }
+
+  part_way(before, pour, passing + pour.beyond)
+}
+
+fn plan_near_limits(water: Water, pours: [Pour], hours: Hours) -> Plan {
+  var drawn = Plan { start: [3000, 3000, 3000, 3000, 3000, water.aft, water.mid, water.fore] }
+  for at, pour in pours {
+    (aft, mid, fore) = (pour.ballast[0], pour.ballast[1], pour.ballast[2])
+    drawn.stages.push(Stage { hours, moves: [0, 0, 0, 0, 0, aft, mid, fore] })
+    drawn = pumping.as_far_as_possible(drawn)
+    before = drawn.contents_by_row()[at + 1]
+    after = near_a_limit(before, pour)
+    for hold in 0..5 { drawn.stages[at].moves[hold] = after[hold] - before[hold] }
+  }
+
+  drawn
+}
+
+// Stages failed, thousandths past the limits, and tons changed. NOTES.md ranks them in that order.
+type Rank = (Int, Int, Int)
+
+fn plus(a: Rank, b: Rank) -> Rank { (a.0 + b.0, a.1 + b.1, a.2 + b.2) }
+
+// Goes by the flags and by the limits in plain numbers, and not by the search's own measure.
+fn rank_of_load(load: ship.Load) -> Rank {
+  condition = limits.conditions(Plan { start: load })[0]
+  hull.Depths { aft, fore } = hull.depths(load)
+  (cm, ton_meters) = (hull.depth_units_per_cm, hull.moment_units_per_ton_meter)
+  var excess = 0
+  for problem in condition.problems {
+    (figure, limit) = match problem {
+      :too_shallow(:aft) => (aft, 350 * cm)
+      :too_shallow(:fore) => (fore, 250 * cm)
+      :too_deep(:aft) => (aft, 800 * cm)
+      :too_deep(:fore) => (fore, 800 * cm)
+      else => {
+        var hardest = 100_000 * ton_meters + 1
+        for station in 0..=180 { hardest = max(hardest, hull.bending_at(load, station).abs()) }
+        (hardest, 100_000 * ton_meters)
+      }
+    }
+
+    excess += ((figure - limit).abs() * 1000).ceil_div(limit)
+  }
+
+  (if condition.passes() { 0 } else { 1 }, excess, 0)
+}
+
+fn rank_of(candidate: Plan, wanted: Plan) -> Rank {
+  var rank: Rank = (0, 0, score(candidate, wanted).1)
+  for contents in candidate.contents_by_row()[1..] { rank = plus(rank, rank_of_load(contents)) }
+  rank
+}
+
+// The levels that NOTES.md says are tried, and that the pump can reach from this one.
+fn levels_within_reach(level: Int, planned: Int, capacity: Int, reach: Int) -> List<Int> {
+  var levels = List<Int>()
+  for tons in max(level - reach, 0)..=min(level + reach, capacity) {
+    if tons == 0 or tons == capacity or (tons - planned) % 100 == 0 { levels.push(tons) }
+  }
+
+  levels
+}
+
+// A plain model, which tries every move of all three pumps from every load that can be reached.
+fn best_rank(wanted: Plan) -> Rank {
+  var reached = Map<Contents, Rank>.of_pairs([(wanted.start, (0, 0, 0))])
+  for at, stage in wanted.stages {
+    planned = wanted.contents_by_row()[at + 1]
+    var next = Map<Contents, Rank>()
+    for before, so_far in reached {
+      afts = levels_within_reach(before[5], planned[5], 2500, 300 * stage.hours)
+      mids = levels_within_reach(before[6], planned[6], 4000, 400 * stage.hours)
+      fores = levels_within_reach(before[7], planned[7], 2500, 300 * stage.hours)
+      for aft in afts {
+        for mid in mids {
+          for fore in fores {
+            after = [planned[0], planned[1], planned[2], planned[3], planned[4], aft, mid, fore]
+            var rank = copy so_far
+            for tank in 5..8 {
+              rank.2 += (after[tank] - before[tank] - stage.moves[tank]).abs()
+            }
+
+            next[after] = min(rank, next.get(after) else rank)
+          }
+        }
+      }
+    }
+
+    reached = Map.of_pairs(next.map((after, rank) => (after, plus(rank, rank_of_load(after)))))
+  }
+
+  reached.values().min() else panic("the plan itself can be reached")
+}
+
+test "no ballast in steps of 100 t ranks above the proposal, over two stages" (
+  water: Water,
+  pours: [Pour; 2],
+) {
+  wanted = plan_near_limits(water, pours, 1)
+  expect rank_of(propose(wanted), wanted) == best_rank(wanted)
+}
+
+test "no ballast in steps of 100 t ranks above the proposal, with time to fill any tank" {
+  // The first can be mended, and the second can't.
+  (pour, failures) = each(
+    (Pour { toward: [0, 6000, 6000, 0, 0], beyond: 700, ballast: [-149, 633, 12] }, 0),
+    (Pour { toward: [0, 6000, 6000, 6000, 0], beyond: 6000, ballast: [0, -7, 0] }, 1),
+  )
+  wanted = plan_near_limits(Water { aft: 1237, mid: 911, fore: 2463 }, [pour], 10)
+  rank = rank_of(propose(wanted), wanted)
+  expect flagged(wanted) == [1] and rank.0 == failures
+  expect rank == best_rank(wanted)
+}
+
+test "the search leaves a plan that's right at its limits" (water: Water, pours: [Pour; 3]) {
+  at_limits = plan_near_limits(water, pours.map(pour => Pour { ..pour, beyond: 0 }), 1)
+  if flagged(at_limits).all(row => row == 0) { expect search(at_limits, step_tons) == at_limits }
 }
