@@ -6,7 +6,7 @@
 import ./limits { pump_limit, pumps_keep_up }
 import ./plan { Plan, Stage }
 import ./profile { Profile }
-import ./pumping { has_same_grain_and_hours, tanks_fit }
+import ./pumping { grain_fits, has_same_grain_and_hours, tanks_fit }
 import ./ship { Compartment, Contents }
 
 pub const step_tons = 100
@@ -98,6 +98,9 @@ data Trail { grid: Grid, origins: List<u32?> }
 
 // Every row of this plan has to fit, and its pumps have to keep up.
 fn search(planned: Plan, step: Int) -> Plan {
+  claim result.start == planned.start and result.stages.size == planned.stages.size
+  claim every at, stage in result.stages { has_same_grain_and_hours(stage, planned.stages[at]) }
+
   var rows = planned.contents_by_row(), trails = List<Trail>()
   var grid = Grid { levels: tanks.map(tank => [planned.start[Int(tank)]]) }
   var routes: List<Route?> = [Route { cost: Cost {}, origin: 0 }]
@@ -149,7 +152,12 @@ pub fn propose(current: Plan, step: Int = step_tons) -> Plan {
     every contents in result.contents_by_row() { tanks_fit(contents) }
   }
 
+  claim if limits.passes(current) { succeeds and result == current }
+  claim succeeds == grain_fits(current)
+
+  if limits.passes(current) { return current }
   planned = pumping.as_far_as_possible(current)
+  proof pumping.same_grain_fits_alike(planned, current)
   if planned.contents_by_row().find_where(contents => not ship.fits(contents)) is some(row) {
     fail GrainDoesNotFit { row }
   }

@@ -172,6 +172,17 @@ pub fn flagged_rows(rows: [Condition]) -> List<Size> {
   flagged
 }
 
+pub spec fn every_row_is_safe(plan: Plan) -> Bool {
+  (every contents in plan.contents_by_row() { is_safe(contents) })
+    and every stage in plan.stages { pumps_keep_up(stage) }
+}
+
+pub fn passes(plan: Plan) -> Bool {
+  claim if result { every_row_is_safe(plan) }
+
+  flagged_rows(conditions(plan)).is_empty()
+}
+
 pub proof fn a_plan_passes_only_if_every_row_does(plan: Plan, row: Size) {
   require flagged_rows(conditions(plan)).is_empty(), row <= plan.stages.size
   claim is_safe(plan.contents_by_row()[row])

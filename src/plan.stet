@@ -48,3 +48,9 @@ pub fn Plan.contents_by_row(self) -> List<Contents> {
   for done, stage in @stages { rows.push(stage.applied_to(rows[done])) }
   rows
 }
+
+pub proof fn same_moves_add_up_alike(a: [Stage], b: [Stage], at: Int) {
+  require 0 <= at < compartment_count, a.size == b.size
+  require every i, stage in a { stage.moves[at] == b[i].moves[at] }
+  claim added(a, at) == added(b, at) and removed(a, at) == removed(b, at)
+}

@@ -1,6 +1,6 @@
 // What the pumps and tanks can really do. Every ballast proposal ends by passing through here.
 import ./limits { pump_limit, pumps_keep_up }
-import ./plan { Hours, Move, Plan, Stage, added, removed }
+import ./plan { Hours, Move, Plan, Stage, added, removed, same_moves_add_up_alike }
 import ./ship { Compartment, Contents, compartment_count }
 
 pub spec fn tanks_fit(contents: Contents) -> Bool {
@@ -45,6 +45,32 @@ spec fn tons_after(start: Contents, stages: [Stage], at: Int) -> Int {
 spec fn tanks_fit_after(start: Contents, stages: [Stage]) -> Bool {
   every place in Compartment.all {
     if place.is_tank() { 0 <= tons_after(start, stages, Int(place)) <= place.capacity }
+  }
+}
+
+spec fn holds_fit_after(start: Contents, stages: [Stage]) -> Bool {
+  every place in Compartment.all {
+    place.is_tank() or 0 <= tons_after(start, stages, Int(place)) <= place.capacity
+  }
+}
+
+pub spec fn grain_fits(plan: Plan) -> Bool {
+  every row in 0..=plan.stages.size { holds_fit_after(plan.start, plan.stages[..row]) }
+}
+
+pub proof fn same_grain_fits_alike(a: Plan, b: Plan) {
+  require a.start == b.start, a.stages.size == b.stages.size
+  require every at, stage in a.stages { has_same_grain_and_hours(stage, b.stages[at]) }
+  claim grain_fits(a) == grain_fits(b)
+
+  prove every row in 0..=a.stages.size {
+    holds_fit_after(a.start, a.stages[..row]) == holds_fit_after(b.start, b.stages[..row])
+  } by {
+    prove every at in 0..5 {
+      tons_after(a.start, a.stages[..row], at) == tons_after(b.start, b.stages[..row], at)
+    } by {
+      same_moves_add_up_alike(a.stages[..row], b.stages[..row], at)
+    }
   }
 }
 
