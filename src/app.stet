@@ -3,6 +3,7 @@ import ./ballast
 import ./limits
 import ./plan { Hours, Move, Plan, Stage }
 import ./practice { exercises }
+import ./pumping { is_sound_ballast }
 import ./ship { Compartment, Contents, Load, compartment_count }
 import ./words
 
@@ -86,14 +87,24 @@ pub type App {
   // The sheet before each change, oldest first.
   history: List<Frozen<Sheet>> = [],
 }
+  // What's under review is the proposal for the plan as it now stands.
+  claim if @mode is :reviewing(proposal) {
+    ballast.propose(@sheet.plan) returns made and proposal == made
+  }
+  claim if @mode is :reviewing(proposal) { is_sound_ballast(proposal, @sheet.plan) }
+  // Until that's accepted or dropped, nothing else changes the plan.
+  claim every method except [accept_proposal] {
+    if old @mode is :reviewing(_) { @sheet.plan == old @sheet.plan }
+  }
 
 pub fn App.new() -> App { App { sheet: Sheet.new(0) } }
 
 pub fn App.clear_notice(edit self) { @notice.clear() }
 
 // Every change to the plan comes through here, so that it can be undone. Returns false if the
-// change was refused.
+// change was refused, as any is under a proposal, which would be out of date.
 fn App.change(edit self, apply: fn(edit Sheet) fails Refusal) -> Bool {
+  if @mode is :reviewing(_) { return false }
   var changed = @sheet
   apply(edit changed) catch refusal {
     @notice = refusal.message
@@ -105,6 +116,7 @@ fn App.change(edit self, apply: fn(edit Sheet) fails Refusal) -> Bool {
 }
 
 pub fn App.undo(edit self) {
+  if @mode is :reviewing(_) { return }
   earlier = @history.pop() else return @notice.add("There's nothing to undo.")
   @sheet = earlier.into_owned()
 }
@@ -138,8 +150,9 @@ pub fn App.remove_stage(edit self) { _ = @change((edit sheet) => sheet.remove_st
 pub fn App.move_grain(edit self, rows: Int) { _ = @change((edit sheet) => sheet.move_grain(rows)) }
 
 pub fn App.next_exercise(edit self) {
-  _ = @change((edit sheet) => sheet = Sheet.new((sheet.exercise + 1) % exercises.size))
-  @notice = "This is another practice plan. Press u to get the last one back."
+  if @change((edit sheet) => sheet = Sheet.new((sheet.exercise + 1) % exercises.size)) {
+    @notice = "This is another practice plan. Press u to get the last one back."
+  }
 }
 
 pub fn App.propose_ballast(edit self) {
@@ -162,6 +175,9 @@ pub fn App.propose_ballast(edit self) {
 }
 
 pub fn App.accept_proposal(edit self) {
+  claim @sheet.plan == (old self).shown_sheet().plan
+  claim if old @mode is :reviewing(_) { is_sound_ballast(@sheet.plan, old @sheet.plan) }
+
   :reviewing(proposal) = replace(edit @mode, :browsing) else return
   _ = @change((edit sheet) => sheet.plan = proposal)
 }

@@ -3,10 +3,10 @@
 // Pumps are slow, so the cure for one stage may have to start several stages earlier. The search
 // therefore looks at the whole plan. It lays a grid over the three tanks' levels, and keeps the
 // best route to each point of that grid, one stage after another.
-import ./limits { pump_limit, pumps_keep_up }
+import ./limits { pump_limit }
 import ./plan { Plan, Stage }
 import ./profile { Profile }
-import ./pumping { grain_fits, has_same_grain_and_hours, tanks_fit }
+import ./pumping { grain_fits, has_same_grain_and_hours, is_sound_ballast, tanks_fit }
 import ./ship { Compartment, Contents }
 
 pub const step_tons = 100
@@ -138,16 +138,7 @@ fn search(planned: Plan, step: Int) -> Plan {
 // Returns the plan with the ballast that fails the fewest stages, then passes the limits by least,
 // and then changes the fewest tons. It may be the same plan.
 pub fn propose(current: Plan, step: Int = step_tons) -> Plan {
-  claim if succeeds {
-    result.start == current.start and result.stages.size == current.stages.size
-  }
-
-  claim if succeeds {
-    every at, stage in result.stages {
-      has_same_grain_and_hours(stage, current.stages[at]) and pumps_keep_up(stage)
-    }
-  }
-
+  claim if succeeds { is_sound_ballast(result, current) }
   claim if succeeds {
     every contents in result.contents_by_row() { tanks_fit(contents) }
   }
@@ -155,12 +146,18 @@ pub fn propose(current: Plan, step: Int = step_tons) -> Plan {
   claim if limits.passes(current) { succeeds and result == current }
   claim succeeds == grain_fits(current)
 
-  if limits.passes(current) { return current }
+  if limits.passes(current) {
+    prove is_sound_ballast(current, current)
+    return current
+  }
+
   planned = pumping.as_far_as_possible(current)
   proof pumping.same_grain_fits_alike(planned, current)
   if planned.contents_by_row().find_where(contents => not ship.fits(contents)) is some(row) {
     fail GrainDoesNotFit { row }
   }
 
-  pumping.as_far_as_possible(search(planned, step))
+  found = search(planned, step)
+  prove every at, stage in found.stages { has_same_grain_and_hours(stage, current.stages[at]) }
+  pumping.as_far_as_possible(found)
 }

@@ -62,6 +62,15 @@ fn while_browsing(edit app: App) {
 }
 
 pub fn handle(edit app: App) {
+  // Under a proposal, Enter is the only key that changes the plan, and it puts that proposal there.
+  claim if old app.mode is :reviewing(proposal) {
+    app.sheet.plan
+      == if ui.is_pressed(:enter) returned true { proposal } else { old app.sheet.plan }
+  }
+
+  // No key accepts a proposal that the trainee hasn't been shown.
+  claim if old app.mode is not :reviewing(_) { App.accept_proposal never called }
+
   ui.intercept_keys(_ => {
     app.clear_notice()
     false

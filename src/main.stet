@@ -7,7 +7,11 @@ import screen_io { ScreenIo }
 import terminal
 import extra/term_ui as ui
 import ./app { App }
+import ./keys
 import ./view
+
+// Only the keys accept a proposal.
+claim never uses App.accept_proposal except [keys.handle]
 
 // A loading table for a practice cargo ship. It shows the depth and bending after every stage.
 data Options is cli.Cli {}

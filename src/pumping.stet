@@ -48,6 +48,18 @@ spec fn tanks_fit_after(start: Contents, stages: [Stage]) -> Bool {
   }
 }
 
+// All that a proposal promises: only the ballast differs, and the tanks and pumps can manage it.
+pub spec fn is_sound_ballast(proposal: Plan, own: Plan) -> Bool {
+  proposal.start == own.start
+    and proposal.stages.size == own.stages.size
+    and (every at, stage in proposal.stages {
+      has_same_grain_and_hours(stage, own.stages[at]) and pumps_keep_up(stage)
+    })
+    and every row in 0..=proposal.stages.size {
+      tanks_fit_after(proposal.start, proposal.stages[..row])
+    }
+}
+
 spec fn holds_fit_after(start: Contents, stages: [Stage]) -> Bool {
   every place in Compartment.all {
     place.is_tank() or 0 <= tons_after(start, stages, Int(place)) <= place.capacity
@@ -76,11 +88,7 @@ pub proof fn same_grain_fits_alike(a: Plan, b: Plan) {
 
 // Cuts each ballast entry down to what its pump and its tank allow.
 pub fn as_far_as_possible(wanted: Plan) -> Plan {
-  claim result.start == wanted.start and result.stages.size == wanted.stages.size
-  claim every at, stage in result.stages {
-    has_same_grain_and_hours(stage, wanted.stages[at]) and pumps_keep_up(stage)
-  }
-
+  claim is_sound_ballast(result, wanted)
   claim every contents in result.contents_by_row() { tanks_fit(contents) }
 
   var stages = List<Stage>(), contents: Contents = wanted.start

@@ -1,0 +1,16 @@
+test "nothing changes the plan under a proposal, even if a key were given to it" {
+  var app = App.new()
+  app.add_stage()
+  app.propose_ballast()
+  (own, proposed) = (app.sheet.plan, app.shown_sheet().plan)
+  match each(0..6) {
+    0 => app.clear_cell()
+    1 => app.add_stage()
+    2 => app.remove_stage()
+    3 => app.move_grain(-1)
+    4 => app.next_exercise()
+    else => app.undo()
+  }
+
+  expect app.sheet.plan == own and app.mode == :reviewing(proposed) and app.notice == ""
+}
