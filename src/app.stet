@@ -21,6 +21,40 @@ pub data Sheet { exercise: Size, plan: Plan, row: Size = 1, column: Column = 1 }
 
 fn Sheet.new(exercise: Size) -> Sheet { Sheet { exercise, plan: exercises[exercise].plan } }
 
+// The figure in a cell. The start has no hours, which count as 0.
+spec fn figure(plan: Plan, row: Int, column: Int) -> Int {
+  if row == 0 { return plan.start.get(column - 1) else 0 }
+  stage = plan.stages.get(row - 1) else return 0
+  if column == hours_column { stage.hours } else { stage.moves.get(column - 1) else 0 }
+}
+
+// The selected cell has this number, and no other has changed.
+spec fn has_one_cell_set(now: Plan, was: Sheet, number: Int) -> Bool {
+  now.stages.size == was.plan.stages.size and every row in 0..=now.stages.size {
+    every column in 0..=compartment_count {
+      figure(now, row, column)
+        == if row == was.row and column == was.column {
+          number
+        } else {
+          figure(was.plan, row, column)
+        }
+    }
+  }
+}
+
+// Two rows have exchanged their five holds' entries, and no other cell has changed.
+spec fn has_grain_swapped(now: Plan, was: Plan, a: Int, b: Int) -> Bool {
+  now.stages.size == was.stages.size and every row in 0..=now.stages.size {
+    every column in 0..=compartment_count {
+      figure(now, row, column) == figure(
+        was,
+        if 1 <= column <= 5 and (row == a or row == b) { a + b - row } else { row },
+        column,
+      )
+    }
+  }
+}
+
 // Why the trainee's last key did nothing.
 type Refusal { message: Text }
 
@@ -96,6 +130,27 @@ pub type App {
   claim every method except [accept_proposal] {
     if old @mode is :reviewing(_) { @sheet.plan == old @sheet.plan }
   }
+  // These are the only ways to change the plan. The claims on each say what it does.
+  claim every method except [
+    change,
+    undo,
+    finish_entry,
+    move_selection,
+    clear_cell,
+    add_stage,
+    remove_stage,
+    move_grain,
+    next_exercise,
+    accept_proposal,
+  ] { @sheet.plan == old @sheet.plan }
+  // Every change to the plan can be undone, and none that could be is forgotten.
+  claim every method except [undo] {
+    if @history.size == (old @history).size {
+      @history == old @history and @sheet.plan == old @sheet.plan
+    } else {
+      @history == old @history + [Frozen.of(old @sheet)]
+    }
+  }
 
 pub fn App.new() -> App { App { sheet: Sheet.new(0) } }
 
@@ -116,6 +171,12 @@ fn App.change(edit self, apply: fn(edit Sheet) fails Refusal) -> Bool {
 }
 
 pub fn App.undo(edit self) {
+  claim if old @mode is not :reviewing(_) and (old @history).last() is some(earlier) {
+    Frozen.of(@sheet) == earlier and old @history == @history + [earlier]
+  } else {
+    @sheet == old @sheet and @history == old @history
+  }
+
   if @mode is :reviewing(_) { return }
   earlier = @history.pop() else return @notice.add("There's nothing to undo.")
   @sheet = earlier.into_owned()
@@ -136,20 +197,65 @@ pub fn App.erase_char(edit self) {
 
 // An entry that's refused stays, to be corrected.
 pub fn App.finish_entry(edit self) {
-  :typing(entry) = @mode else return
-  number = entry.to_int() else return @notice.add("Type a whole number, such as 6000 or -500.")
+  claim if old @mode is :typing(typed) and @mode is :browsing {
+    typed.to_int() is some(number) and has_one_cell_set(@sheet.plan, old @sheet, number)
+  } else {
+    @sheet == old @sheet
+  }
+
+  :typing(typed) = @mode else return
+  number = typed.to_int() else return @notice.add("Type a whole number, such as 6000 or -500.")
   if @change((edit sheet) => sheet.set_cell(number)) { @mode = :browsing }
 }
 
-pub fn App.clear_cell(edit self) { _ = @change((edit sheet) => sheet.set_cell(0)) }
+pub fn App.clear_cell(edit self) {
+  claim @sheet == old @sheet or has_one_cell_set(@sheet.plan, old @sheet, 0)
 
-pub fn App.add_stage(edit self) { _ = @change((edit sheet) => sheet.add_stage()) }
+  _ = @change((edit sheet) => sheet.set_cell(0))
+}
 
-pub fn App.remove_stage(edit self) { _ = @change((edit sheet) => sheet.remove_stage()) }
+pub fn App.add_stage(edit self) {
+  spec was = old @sheet
+  claim @sheet.plan.start == was.plan.start
+  claim if @mode is not :reviewing(_) {
+    @sheet.plan.stages
+      == was.plan.stages[..was.row]
+        + [Stage { hours: 6, moves: [0; 8] }]
+        + was.plan.stages[was.row..]
+  }
 
-pub fn App.move_grain(edit self, rows: Int) { _ = @change((edit sheet) => sheet.move_grain(rows)) }
+  _ = @change((edit sheet) => sheet.add_stage())
+}
+
+pub fn App.remove_stage(edit self) {
+  spec was = old @sheet
+  claim @sheet.plan.start == was.plan.start
+  claim @sheet.plan.stages
+    == if @mode is :reviewing(_) or was.row == 0 {
+      was.plan.stages
+    } else {
+      was.plan.stages[..was.row - 1] + was.plan.stages[was.row..]
+    }
+
+  _ = @change((edit sheet) => sheet.remove_stage())
+}
+
+pub fn App.move_grain(edit self, rows: Int) {
+  spec was = old @sheet
+  claim if @mode is not :reviewing(_)
+      and 1 <= was.row
+      and 1 <= was.row + rows <= was.plan.stages.size {
+    has_grain_swapped(@sheet.plan, was.plan, was.row, was.row + rows)
+  } else {
+    @sheet == was
+  }
+
+  _ = @change((edit sheet) => sheet.move_grain(rows))
+}
 
 pub fn App.next_exercise(edit self) {
+  claim @mode is :reviewing(_) or @sheet.plan == exercises[@sheet.exercise].plan
+
   if @change((edit sheet) => sheet = Sheet.new((sheet.exercise + 1) % exercises.size)) {
     @notice = "This is another practice plan. Press u to get the last one back."
   }
@@ -189,6 +295,12 @@ pub fn App.shown_sheet(self) -> Sheet {
 
 // Moving finishes an entry, as in a spreadsheet. The selection stops at the table's edges.
 pub fn App.move_selection(edit self, rows: Int, columns: Int) {
+  claim if old @mode is :typing(typed) and @mode is :browsing {
+    typed.to_int() is some(number) and has_one_cell_set(@sheet.plan, old @sheet, number)
+  } else {
+    @sheet.plan == old @sheet.plan and @mode == old @mode
+  }
+
   @finish_entry()
   if @mode is :typing(_) { return }
   @sheet.row = (@sheet.row + rows).clamp(0, @sheet.plan.stages.size)

@@ -10,6 +10,14 @@ fn is_letter_pressed(latin: Char, greek: Char, help: Str) -> Bool {
 }
 
 fn move_around(edit app: App) {
+  claim if old app.mode is :reviewing(_) {
+    app.mode == old app.mode and app.sheet.plan == old app.sheet.plan
+  } else {
+    app.mode is not :reviewing(_)
+  }
+
+  claim ui.is_pressed(:enter) never called
+
   if ui.is_pressed(:up) { app.move_selection(-1, 0) }
   if ui.is_pressed(:down) { app.move_selection(1, 0) }
   if ui.is_pressed(:left) { app.move_selection(0, -1) }
