@@ -177,6 +177,11 @@ test "whatever keys are pressed, the selected row shows the tons entered" (
     session.send_event(events[choice % events.size])
     frame = session.render((edit provider) => with ui.View = edit provider { show(edit app) })
     total = "{tons_entered(app.shown_sheet())}"
-    expect app.mode is :reading_help or total.size > 5 or frame.text().contains("{total} ")
+    if app.mode is :reading_help { continue }
+    label = if app.sheet.row == 0 { "Start" } else { "{app.sheet.row}".pad_start(4) + " " }
+    line = frame.text().lines().first_where(line => line.starts_with(label)) else ""
+    cells = line.replace("*", " ").replace("!", " ")
+    expect cells.words().list().reversed().get(3)
+      == if total.size < (min(frame.columns, 116) - 8) / 12 { total } else { "#####" }
   }
 }

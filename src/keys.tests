@@ -1,0 +1,246 @@
+// Plays keys on the real screen and on a paper table, and compares the two after each one.
+import ./limits
+import ./plan { Plan, Stage }
+import ./practice { exercises }
+import ./view
+
+// Each row has its hours and then its eight compartments. The start's hours are 0.
+data Paper { rows: List<[Int; 9]>, row: Int = 1, column: Int = 1, exercise: Int }
+
+fn Paper.new(exercise: Int) -> Paper {
+  practice = exercises[exercise].plan
+  var rows: List<[Int; 9]> = [[0; 9]]
+  for at in 0..8 { rows[0][at + 1] = practice.start[at] }
+  for stage in practice.stages {
+    var row = [Int(stage.hours); 9]
+    for at in 0..8 { row[at + 1] = stage.moves[at] }
+    rows.push(row)
+  }
+
+  Paper { rows, exercise }
+}
+
+fn Paper.as_plan(self) -> Plan {
+  var start = [0; 8], stages = List<Stage>()
+  for at in 0..8 { start[at] = @rows[0][at + 1] }
+  for row in @rows[1..] {
+    var stage = Stage { hours: row[0] }
+    for at in 0..8 { stage.moves[at] = row[at + 1] }
+    stages.push(stage)
+  }
+
+  Plan { start, stages }
+}
+
+const capacities = [0, 6000, 6000, 6000, 6000, 6000, 2500, 4000, 2500]
+
+fn Paper.write(edit self, number: Int) {
+  is_allowed = match (@row, @column) {
+    (0, _) => 0 <= number <= capacities[@column]
+    (_, 0) => 1 <= number <= 99
+    else => number.abs() <= 9999
+  }
+
+  if is_allowed { @rows[@row][@column] = number }
+}
+
+fn Paper.swap_grain(edit self, other: Int) {
+  if @row == 0 or other < 1 or other >= @rows.size { return }
+  (here, there) = (@rows[@row], @rows[other])
+  for hold in 1..=5 {
+    (@rows[@row][hold], @rows[other][hold]) = (there[hold], here[hold])
+  }
+
+  @row = other
+}
+
+type Typed = Int where -10_000 <= it <= 10_000
+type Steps = Int where -8 <= it <= 8
+
+type Action =
+  | go(Steps, Steps)
+  | enter(Typed)
+  | type_and_cancel(Typed)
+  | delete
+  | add
+  | remove
+  | earlier
+  | later
+  | next_plan
+  | undo
+  | propose(accepts: Bool)
+
+fn keys_for(action: Action) -> Text {
+  match action {
+    :go(rows, columns) => {
+      (vertical, sideways) = (if rows < 0 { "A" } else { "B" }, if columns < 0 { "D" } else { "C" })
+      "\x1b[{vertical}".repeat(rows.abs()) + "\x1b[{sideways}".repeat(columns.abs())
+    }
+    :enter(number) => "{number}\r\x1b"  // Escape drops an entry that was refused.
+    :type_and_cancel(number) => "{number}\x1b"
+    :delete => "\x1b[3~"
+    :add => "a"
+    :remove => "x"
+    :earlier => "["
+    :later => "]"
+    :next_plan => "n"
+    :undo => "u"
+    :propose(_) => "b"
+  }
+}
+
+fn Paper.apply(edit self, action: Action) {
+  match action {
+    :go(rows, columns) => {
+      @row = (@row + rows).clamp(0, @rows.size - 1)
+      @column = (@column + columns).clamp(0, 8)
+    }
+    :enter(number) => @write(number)
+    :delete => @write(0)
+    :add => {
+      @row += 1
+      @rows.insert(@row, [6, 0, 0, 0, 0, 0, 0, 0, 0])
+    }
+    :remove => if @row > 0 {
+      _ = @rows.remove(@row)
+      @row = min(@row, @rows.size - 1)
+    }
+    :earlier => @swap_grain(@row - 1)
+    :later => @swap_grain(@row + 1)
+    :next_plan => self = Paper.new((@exercise + 1) % 3)
+    :type_and_cancel(_) | :undo | :propose(_) => {}
+  }
+}
+
+// The table's lines below its headings, at 80 columns, where every character is one cell.
+fn table_lines(screen: Str) -> List<List<Char>> {
+  lines = screen.lines()
+  headings = lines.find_where(line => line.starts_with("Stage h")) else panic("there's no table")
+  lines[headings + 1..].map(line => line.pad_end(80).char_list())
+}
+
+// A cell's figure, without its mark. Column 9 is the total.
+fn cell(line: [Char], column: Int) -> Text {
+  end = 7 + 6 * column
+  line[if column == 0 { 5 } else { end - 5 }..end].map(char => "{char}").join("").trim()
+}
+
+fn number_in(line: [Char], column: Int) -> Int? {
+  if cell(line, column) is "·" | "" { 0 } else { cell(line, column).to_int() }
+}
+
+fn fitted(tons: Int) -> Text {
+  if "{tons}".size > 5 { "#####" } else { "{tons}" }
+}
+
+// `verdict` is the line that says whether it passes, and the footer is for the row `selected`.
+fn expect_shown(paper: Paper, screen: Str, verdict: Str, selected: Int) {
+  lines = table_lines(screen)
+  footer = lines[paper.rows.size]
+  expect footer[0] == 'A'
+
+  var aboard = [0; 9]
+  for at, row in paper.rows {
+    for column in 0..9 { expect number_in(lines[at], column) == row[column] }
+    for column in 1..9 { aboard[column] += row[column] }
+    expect cell(lines[at], 9) == fitted(aboard.sum())
+    if at == selected {
+      for column in 1..9 { expect cell(footer, column) == fitted(aboard[column]) }
+    }
+  }
+
+  passes = limits.passes(paper.as_plan())
+  expect verdict.contains("PASSES") == passes and verdict.contains("FAILS") != passes
+}
+
+fn screen_after(edit session: ui.Session, edit app: App, keys: Str) -> Text {
+  session.send_keys(keys, uses_alt: false)
+  session.render((edit provider) => with ui.View = edit provider { view.show(edit app) }).text()
+}
+
+// Copies a proposal's ballast from the screen, and checks that the tanks and pumps can manage it.
+fn Paper.with_ballast_from(self, screen: Str) -> Paper {
+  var proposed = self
+  lines = table_lines(screen)
+  for (tank, rate) in [(6, 300), (7, 400), (8, 300)] {
+    var level = @rows[0][tank]
+    for at in 1..@rows.size {
+      moved = number_in(lines[at], tank) else panic("that isn't a number")
+      level += moved
+      expect moved.abs() <= rate * @rows[at][0] and 0 <= level <= capacities[tank]
+      proposed.rows[at][tank] = moved
+    }
+  }
+
+  proposed
+}
+
+fn play(actions: [Action]) {
+  var app = App.new(), session = ui.Session.new((80, 70))
+  var paper = Paper.new(0), earlier = List<Paper>()
+  _ = screen_after(edit session, edit app, "")
+  for action in actions {
+    before = paper
+    paper.apply(action)
+    var screen = screen_after(edit session, edit app, keys_for(action))
+    if action is :propose(accepts) and screen.lines()[0].contains("Proposal") {
+      proposed = paper.with_ballast_from(screen)
+      expect_shown(proposed, screen, screen.lines()[0], paper.row)
+      expect_printed(paper, app)
+
+      // The keys that edit are pressed too, and have to do nothing.
+      answer = if accepts { "\r" } else { "\x1b" }
+      screen = screen_after(edit session, edit app, "7ax[]nu\x1b[3~{answer}")
+      if accepts { paper = proposed }
+    }
+
+    if action is :undo {
+      paper = earlier.pop() else copy before
+    } else if action is not :go(_, _) and paper != before {
+      earlier.push(before)
+    }
+
+    expect_shown(paper, screen, screen.lines()[0], paper.row)
+  }
+
+  expect_printed(paper, app)
+}
+
+fn expect_printed(paper: Paper, app: App) {
+  printed = view.printout(app)
+  expect_shown(paper, printed, printed.lines().last() else "", paper.rows.size - 1)
+}
+
+type Actions = List<Action> where it.size <= 30
+
+test "whatever is done, the screen and the printout match a table kept on paper" (
+  actions: Actions,
+) {
+  set_time_limit(120s)
+  play(actions)
+}
+
+test "they match through every kind of edit, and back" {
+  edits: List<Action> = [
+    :next_plan,
+    :go(1, 6),
+    :enter(-437),
+    :propose(false),
+    :propose(true),
+    :add,
+    :go(0, -6),
+    :enter(-1),
+    :earlier,
+    :later,
+    :later,
+    :go(-8, 0),
+    :enter(17),
+    :enter(6001),
+    :go(1, 2),
+    :delete,
+    :type_and_cancel(5),
+    :remove,
+  ]
+
+  play(edits + List.filled(edits.size, Action.undo))
+}
