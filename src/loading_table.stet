@@ -123,8 +123,9 @@ fn put_footer(edit frame: Frame, y: Int, row: Size, condition: Condition) {
   }
 }
 
-// `rows` are the conditions of the plan that's shown.
 pub fn draw(edit frame: Frame, app: App, rows: [Condition]) {
+  proved require rows == limits.conditions(app.shown_sheet().plan)
+
   sheet = app.shown_sheet()
   put_headings(edit frame)
 

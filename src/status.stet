@@ -8,8 +8,9 @@ import ./words
 
 const alarm = Style { color: :red, bold: true }
 
-// `conditions` are those of the plan that's shown.
 pub fn runs(app: App, conditions: [Condition]) -> List<Run> {
+  proved require conditions == limits.conditions(app.shown_sheet().plan)
+
   if not app.notice.is_empty() {
     return [Run { text: app.notice, style: Style { color: :yellow, bold: true } }]
   }

@@ -31,6 +31,11 @@ pub fn show(edit app: App) {
 
 // The whole table as plain text, with its verdict.
 pub fn printout(take app: App) -> Text {
+  // The table and the last line are both of the trainee's own plan, and never of a proposal.
+  spec own = (old app).sheet.plan
+  claim before loading_table.draw(_, drawn, _) { drawn.shown_sheet().plan == own }
+  claim result.ends_with(words.verdict(limits.flagged_rows(limits.conditions(own))))
+
   app.cancel()
   stage_count = app.sheet.plan.stages.size
   app.move_selection(stage_count, 0)
@@ -41,6 +46,12 @@ pub fn printout(take app: App) -> Text {
 }
 
 fn main_screen(app: App, rows: Size) {
+  // The title's verdict is on the plan in the table.
+  claim before loading_table.draw(_, drawn, _) { drawn.shown_sheet() == app.shown_sheet() }
+  claim before title_line(_, flagged) {
+    flagged.is_empty() == limits.passes(app.shown_sheet().plan)
+  }
+
   sheet = app.shown_sheet()
   conditions = limits.conditions(sheet.plan)
   title_line(app, limits.flagged_rows(conditions))
@@ -70,6 +81,15 @@ fn ship_pictures(condition: Condition, rows: Size) {
 }
 
 fn title_line(app: App, flagged: [Size]) {
+  claim before ui.label(text) {
+    text.starts_with("Cargo Hold by Hold: ")
+      or if flagged.is_empty() {
+        text is " PASSES " | " Proposal PASSES "
+      } else {
+        text.starts_with(" FAILS at ") or text.starts_with(" Proposal FAILS at ")
+      }
+  }
+
   style = Style { color: if flagged.is_empty() { :green } else { :red }, bold: true, reverse: true }
   verdict = " {if app.mode is :reviewing(_) { "Proposal " } else { "" }}{words.verdict(flagged)} "
   ui.row(gap: 1, () => {

@@ -54,6 +54,8 @@ pub fn row_list(rows: [Size]) -> Text {
 }
 
 pub fn verdict(flagged: [Size]) -> Text {
+  claim if flagged.is_empty() { result == "PASSES" } else { result.starts_with("FAILS at ") }
+
   if flagged.is_empty() { "PASSES" } else { "FAILS at {row_list(flagged)}" }
 }
 
