@@ -47,7 +47,6 @@ fn Arc.top(self) -> Extreme {
     parabola_is_under(@from, @to, lift, top.height, along)
   }
 
-  proof near_its_parabola(self, top.along)
   proof if lift > rise.abs() { parabola_reaches(@from, @to, lift, top.height, top.along) }
   top
 }

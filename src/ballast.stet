@@ -147,7 +147,7 @@ pub fn propose(current: Plan, step: Int = step_tons) -> Plan {
   claim succeeds == grain_fits(current)
 
   if limits.passes(current) {
-    prove is_sound_ballast(current, current)
+    proof pumping.a_safe_plan_is_sound(current)
     return current
   }
 

@@ -95,7 +95,7 @@ pub fn bending_at(load: Load, station: Station) -> Int {
 
 // How much the bending changes for each ton that's put in a compartment.
 pub fn bending_per_ton(place: Compartment, station: Station) -> Int {
-  claim result == moment_of_one_ton(place, station) by { cases place }
+  claim result == moment_of_one_ton(place, station)
 
   moment_aft_of(station, Weight { span: place.span(), tons: 1 })
     - moment_of_water(station, depths_per_ton(place.span()))

@@ -93,7 +93,7 @@ pub fn overshoot(profile: Profile) -> Int {
   claim result >= 0
   claim if condition_of(profile.load) returns flags { (result == 0) == flags.passes() }
 
-  prove profile == Profile.new(profile.load) by { profile.depends_only_on_its_load() }
+  prove profile == Profile.new(profile.load)
   var total = thousandths(profile.rough_peak(max_bending) - max_bending, max_bending)
   for end in End.all {
     (least, most) = (end.min_depth_cm * depth_units_per_cm, max_depth_cm * depth_units_per_cm)
@@ -101,7 +101,6 @@ pub fn overshoot(profile: Profile) -> Int {
       + thousandths(end.depth(profile.depths) - most, most)
   }
 
-  prove if Afloat.new(profile) returns afloat { (total == 0) == limit_problems(afloat).is_empty() }
   total
 }
 
@@ -121,10 +120,6 @@ fn condition_of(contents: Contents) -> Condition {
   afloat = Afloat.new(Profile.new(load))
   prove if afloat.peak.moment.abs() <= max_bending {
     every meter in 0..180 { hull.meter_is_within(load, meter, max_bending) }
-  } by {
-    prove every meter in 0..180 { hull.meter_is_within(load, meter, max_bending) } by {
-      hull.within_a_wider_limit(load, meter, afloat.peak.moment.abs(), max_bending)
-    }
   }
 
   proof if is_clearly_safe(contents) {

@@ -32,8 +32,6 @@ pub fn Profile.reload(edit self, load: Load) {
   claim @load == load
 
   for at, place in Compartment.all {
-    invariant every done in 0..at { @load[done] == load[done] }
-
     if load[at] != @load[at] { @set_tons(place, load[at]) }
   }
 }
@@ -119,7 +117,6 @@ pub fn Profile.rough_peak(self, limit: Int) -> Int {
   var hardest = 0
   for station, moment in @bending {
     invariant every done in 0..station { @bending[done].abs() <= hardest }
-    invariant hardest == 0 or any done in 0..station { @bending[done].abs() == hardest }
 
     hardest = max(hardest, moment.abs())
   }
@@ -139,12 +136,7 @@ pub proof fn Peak.is_barely_over(self, load: Load, limit: Int) {
   require @is_reached(load), meter_is_within(load, @meter, limit)
   claim @moment.abs() < limit + peak_rounding
 
-  prove moment_at(load, @meter, @along).abs() <= limit * @along.scale()
-  prove @along.scale() > 0
-
   if @moment.abs() >= limit + peak_rounding {
     mul_monotonic(limit + peak_rounding, @moment.abs(), @along.scale())
   }
 }
-
-pub proof fn Profile.depends_only_on_its_load(self) { claim self == Profile.new(@load) }

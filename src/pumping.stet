@@ -60,6 +60,12 @@ pub spec fn is_sound_ballast(proposal: Plan, own: Plan) -> Bool {
     }
 }
 
+pub proof fn a_safe_plan_is_sound(plan: Plan) {
+  require every contents in plan.contents_by_row() { tanks_fit(contents) }
+  require every stage in plan.stages { pumps_keep_up(stage) }
+  claim is_sound_ballast(plan, plan)
+}
+
 spec fn holds_fit_after(start: Contents, stages: [Stage]) -> Bool {
   every place in Compartment.all {
     place.is_tank() or 0 <= tons_after(start, stages, Int(place)) <= place.capacity

@@ -86,6 +86,12 @@ pub proof fn bending_obeys_the_beam_equation(load: Load, station: Station) {
   } by {
     one_weight_turns(load[Int(place)], place.from, place.to, station)
   }
+
+  // Each weight turns the curve by its share, so all of them turn it by their sum.
+  prove moment_of_weights(load, station - 1, 1)
+      - 2 * moment_of_weights(load, station, 1)
+      + moment_of_weights(load, station + 1, 1)
+    == 3 * weight
 }
 
 spec fn turns_by_its_share(tons: Int, from: Int, to: Int, at: Int) -> Bool {

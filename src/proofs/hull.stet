@@ -17,16 +17,6 @@ proof fn statics_follows_an_arc(load: Load, meter: Int, along: Fraction) {
       )
 
   weights_bow(load, meter, part, parts)
-  buoyancy_bows(aft_depth(load), fore_depth(load), meter, part, parts)
-}
-
-proof fn buoyancy_bows(aft: Int, fore: Int, meter: Int, part: Int, parts: Int) {
-  claim moment_of_buoyancy(aft, fore, meter * parts + part, parts)
-    == (parts - part) * parts * parts * moment_of_buoyancy(aft, fore, meter, 1)
-      + part * parts * parts * moment_of_buoyancy(aft, fore, meter + 1, 1)
-      - part * (parts - part) * (
-        (3 * length * aft + (fore - aft) * (3 * meter + 1)) * parts + (fore - aft) * part
-      )
 }
 
 proof fn weights_bow(load: Load, meter: Int, part: Int, parts: Int) {
@@ -72,8 +62,6 @@ proof fn one_weight_bows(tons: Int, from: Int, to: Int, meter: Int, part: Int, p
 
   square_bows(meter - from, part, parts)
   square_bows(meter - to, part, parts)
-  prove meter * parts + part - from * parts == (meter - from) * parts + part
-  prove meter * parts + part - to * parts == (meter - to) * parts + part
   prove moment_units_per_ton_meter / (2 * (to - from))
     == moment_units_per_ton_meter / 360 * (180 / (to - from))
 }
@@ -84,8 +72,6 @@ proof fn square_bows(n: Int, part: Int, parts: Int) {
     == (parts - part) * parts * square_if_positive(n)
       + part * parts * square_if_positive(n + 1)
       - if n >= 0 { part * (parts - part) } else { 0 }
-
-  if n >= 0 { mul_nonnegative(n, parts) } else { mul_nonnegative(-n - 1, parts) }
 }
 
 // No meter has enough weight or buoyancy on it to bow further than `max_bow`.
@@ -101,28 +87,8 @@ pub proof fn bow_is_small(load: Load, meter: Meter, limit: Int) {
   prove 0 <= weight_on_meter(load, meter) <= 180 * 400
   prove 0 < aft_depth(load) < 1200 * depth_units_per_cm
     and 0 < fore_depth(load) < 1200 * depth_units_per_cm
-  between_the_ends(aft_depth(load), fore_depth(load), 3 * meter + 1)
-  between_the_ends(aft_depth(load), fore_depth(load), 3 * meter + 2)
-  prove lift_on(load, meter).abs() <= 4 * max_bow
-    and (lift_on(load, meter) + twist).abs() <= 4 * max_bow
   prove every along: Fraction { moment_at(load, meter, along).abs() <= limit * along.scale() } by {
     statics_follows_an_arc(load, meter, along)
     arc.stays_near_its_ends(from, to, lift_on(load, meter), twist, max_bow, limit, along)
-  }
-}
-
-proof fn between_the_ends(aft: Int, fore: Int, thirds: Int) {
-  require 0 <= thirds <= 3 * length
-  claim 3 * length * min(aft, fore)
-    <= 3 * length * aft + (fore - aft) * thirds
-    <= 3 * length * max(aft, fore)
-}
-
-pub proof fn within_a_wider_limit(load: Load, meter: Int, limit: Int, wider: Int) {
-  require meter_is_within(load, meter, limit), limit <= wider
-  claim meter_is_within(load, meter, wider)
-
-  prove every along: Fraction { limit * along.scale() <= wider * along.scale() } by {
-    mul_monotonic(limit, wider, along.scale())
   }
 }
