@@ -7,6 +7,8 @@
   writes none. It prints the table when it ends.
 - **Is trim limited?** The spec names only depth and bending limits. Each end has a least and a
   greatest depth, and trim is shown but has no limit of its own.
+- **Which way should doubt go at the bending limit?** The peak usually has no exact value, so it's
+  rounded up, by less than 0.1 t·m. A stage that's within the limit by less than that may be flagged.
 - **How long does a pump run?** The trainee enters each stage's hours. The grain loader has no rate.
 
 ## Rules that must always hold
@@ -19,10 +21,9 @@
 
 ## Other rules
 - A stage is judged as it stands at its end.
-- A limit may be reached exactly. A depth that breaks a limit is never rounded onto it, and bending
-  is rounded up, so a figure always agrees with its flag.
-- The bending is judged all along the hull, and not just at whole meters. Its peak is rounded up by
-  less than 0.1 t·m, so a stage that comes that close to the limit may be flagged.
+- A limit may be reached exactly, apart from that rounding of the bending. A depth that breaks a
+  limit is never rounded onto it, and bending is rounded up, so a figure always agrees with its flag.
+- The bending is judged all along the hull. The chart names the whole meter nearest its peak.
 - A stage that overfills or overdraws a compartment, or outruns a pump, is kept as entered and
   flagged, and fails the plan. While the contents don't fit, no depth or bending is shown.
 - A starting load that doesn't fit is refused.
@@ -33,6 +34,9 @@
   tank levels in steps of 100 t, and empty and full, so it can miss a plan that needs finer ones. It
   prefers the fewest failed stages, then the least excess over the limits, and then the fewest tons
   changed. So it may leave a stage right at a limit.
+- A stage's excess is in thousandths of each limit that it breaks, rounded up and added together.
+  For that ranking alone, bending that's over the limit is measured at whole meters.
+- A plan that passes is left as it is.
 - There's no proposal while the grain itself doesn't fit.
 - `[` and `]` swap only the grain of two stages. Ballast and hours stay where they are.
 - The letter keys also work while the keyboard is switched to Greek.

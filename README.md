@@ -56,22 +56,43 @@ watch each one. Press `b`, and the best ballast that it finds still fails at sta
 | `q` | Quit. Nothing is saved, so the table is printed for you to copy. |
 
 ## What's proved
-- The tons in each compartment after any stage, and their total, equal the starting load, plus
-  everything added, less everything removed.
-- For any load that fits, the buoyancy equals the ship's weight and acts at the same place, and
-  neither end leaves the water or goes under it.
-- A plan passes only if, at the start and after every stage, everything fits, both ends are within
-  their depths, the calculated bending is within its limit at every whole meter, and the pumps keep
-  up. No stage that meets all of those is flagged.
-- A ballast proposal never overfills a tank, takes out water that isn't there or outruns a pump, and
-  it leaves the grain, the hours and the starting load alone. Asking for one doesn't change the plan.
+The proofs take the ship's figures in src/ship.stet as given. They say what's true when a step
+finishes, and not that the program can't crash.
+
+- **Tons.** The tons in each compartment after any stage, and their total, equal the starting load,
+  plus everything added, less everything removed.
+- **Edits.** An entry changes only its own cell, to the number typed, and clearing a cell changes no
+  other. Adding or removing a stage leaves the others as they were. Moving grain swaps only the
+  grain of two stages. Undo brings back exactly the plan from before the last change.
+- **Depth.** For any load that fits, the sea water displaced weighs what the ship does and acts at
+  the same place, and neither end leaves the water or goes under it.
+- **Bending.** It equals the textbook formula in src/statics.stet, is zero at both ends, and obeys
+  the beam equation at every whole meter. The peak is never less than the bending at any point,
+  between whole meters too, and is less than 0.1 t·m too high.
+- **Passing.** A plan passes only if, at the start and after every stage, everything fits, both ends
+  are within their depths, the bending is within its limit all along the hull, and the pumps keep
+  up. No stage that meets all of those, with 0.1 t·m of bending to spare, is flagged.
+- **The verdict.** The title's verdict reads PASSES only if the plan given to the table passes, and
+  otherwise FAILS. The printout is of the trainee's own plan, never a proposal, and ends with that
+  plan's verdict. The proofs stop at that text, before it reaches the terminal.
+- **Proposals.** One never overfills a tank, takes out water that isn't there or outruns a pump, and
+  it leaves the grain, the hours and the starting load alone. Asking is refused only if the grain
+  doesn't fit, and a plan that passes is left as it is. The search's measure of a load is zero
+  exactly when that load wouldn't be flagged.
+- **Accepting.** Asking for a proposal doesn't change the plan. What's under review is the proposal
+  for the plan as it stands. Meanwhile only Enter changes the plan, and it changes it to that
+  proposal.
 
 ## What's only tested
-- The bending formula, which is proved only to give zero at both ends, and turning buoyancy into
-  meters of depth. Both are compared with a model that floats the hull slice by slice.
-- That a proposal is made, and that it's a good one. On two-stage plans and a coarse grid, the search
-  is compared with trying every choice of ballast.
-- The keys, undo, accepting a proposal, and all that's drawn or printed, including the verdict's
-  words.
+- That a proposal is the best on its grid. The search is compared with trying every choice of
+  ballast: in steps of 100 t with odd tons near the limits, over one long stage or two short ones,
+  and in steps of 500 t over two long ones.
+- Which key makes which edit, which entries are accepted, and the figures in the table. Random
+  edits, proposals and undos are made both on the screen and on a plain table, and every entry, total
+  and verdict is compared, in the printout too.
+- Everything else that's drawn or printed: the pictures, the rounding of depths and percentages, the
+  marks, the stages that a verdict names, and the sentences under the table.
+
+Depths and bending are also compared with a model that floats the hull slice by slice.
 
 Each entry's range is checked as it's entered. A proposal takes about 25 ms for each stage.

@@ -31,6 +31,7 @@ test "the table shows each stage's entries, results and flags" {
 
 test "the selected stage's contents and problems are below the table" {
   screen = screen_after(down)
+  expect screen.contains("hogs 78%") and screen.contains("at 70 m")
   expect screen.contains("After 2 0 0 0 6000 6000 1500 2400 1500")
   expect screen.contains("The stern is shallower than 3.50 m. The bow is deeper than 8.00 m.")
 }
