@@ -167,13 +167,16 @@ pub fn flagged_rows(rows: [Condition]) -> List<Size> {
   flagged
 }
 
-pub spec fn every_row_is_safe(plan: Plan) -> Bool {
-  (every contents in plan.contents_by_row() { is_safe(contents) })
-    and every stage in plan.stages { pumps_keep_up(stage) }
-}
-
 pub fn passes(plan: Plan) -> Bool {
-  claim if result { every_row_is_safe(plan) }
+  spec is_pumpable = every stage in plan.stages { pumps_keep_up(stage) }
+  claim if result {
+    is_pumpable and every contents in plan.contents_by_row() { is_safe(contents) }
+  }
+
+  claim if is_pumpable
+      and (every contents in plan.contents_by_row() { is_clearly_safe(contents) }) {
+    result
+  }
 
   flagged_rows(conditions(plan)).is_empty()
 }
