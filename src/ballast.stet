@@ -148,6 +148,7 @@ pub fn propose(current: Plan, step: Int = step_tons) -> Plan {
 
   if limits.passes(current) {
     proof pumping.a_safe_plan_is_sound(current)
+    proof pumping.a_plan_that_fits_has_grain_that_does(current)
     return current
   }
 
@@ -157,6 +158,7 @@ pub fn propose(current: Plan, step: Int = step_tons) -> Plan {
     fail GrainDoesNotFit { row }
   }
 
+  proof pumping.a_plan_that_fits_has_grain_that_does(planned)
   found = search(planned, step)
   prove every at, stage in found.stages { has_same_grain_and_hours(stage, current.stages[at]) }
   pumping.as_far_as_possible(found)

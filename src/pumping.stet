@@ -76,6 +76,11 @@ pub spec fn grain_fits(plan: Plan) -> Bool {
   every row in 0..=plan.stages.size { holds_fit_after(plan.start, plan.stages[..row]) }
 }
 
+pub proof fn a_plan_that_fits_has_grain_that_does(plan: Plan) {
+  require every contents in plan.contents_by_row() { ship.fits(contents) }
+  claim grain_fits(plan)
+}
+
 pub proof fn same_grain_fits_alike(a: Plan, b: Plan) {
   require a.start == b.start, a.stages.size == b.stages.size
   require every at, stage in a.stages { has_same_grain_and_hours(stage, b.stages[at]) }
