@@ -80,6 +80,17 @@ test "an entry that's refused says why, changes nothing and stays" {
   expect screen_after("{place}{typed}{down}{escape}") == screen_after(place)
 }
 
+test "a slip in a number is refused, and doesn't make another number" {
+  typed = each("6o00", "1e3", "l000", "−500", "(500)", "2 5")
+  expect screen_after("{typed}\r").contains("Type a whole number")
+  expect screen_after("{typed}\r{escape}") == screen_after("")
+}
+
+test "a number may be pasted, in whole or in part" {
+  typed = each("\x1b[200~1500\r\n\x1b[201~", "1\x1b[200~50\x1b[201~0")
+  expect screen_after("{typed}\r") == screen_after("1500\r")
+}
+
 test "typing shows what the tank has, and what its pump can do" {
   expect screen_after("{down}{right.repeat(6)}-")
     .contains("Mid tank has 3200 of 4000 t before this stage. Its pump moves up to 2400 t in 6 h.")
