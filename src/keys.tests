@@ -244,3 +244,34 @@ test "they match through every kind of edit, and back" {
 
   play(edits + List.filled(edits.size, Action.undo))
 }
+
+type Digit = Int where 0 <= it <= 9
+type Printable = Char where not it.is_unsafe_to_print()
+type Stroke = digit(Digit) | key(Printable) | paste(Digit) | paste_other(Printable)
+
+// The keys that do something else when no entry has been begun, in both alphabets.
+const commands = "baxnuq[]?βαχνθ;"
+
+test "a cell is set only to the number that all of the typing spells" (strokes: List<Stroke>) {
+  var keys = "", typed = ""
+  for stroke in strokes.first_items(5) {
+    text = match stroke {
+      :digit(digit) | :paste(digit) => "{digit}"
+      :key(char) | :paste_other(char) => "{char}"
+    }
+
+    if stroke is :paste(_) | :paste_other(_) {
+      keys += "\x1b[200~{text}\x1b[201~"
+      typed += text.trim()
+    } else if not typed.is_empty() or not commands.contains(text) {
+      keys += text
+      typed = (typed + text).trim_start()
+    }
+  }
+
+  var app = App.new(), session = ui.Session.new((80, 24)), paper = Paper.new(0)
+  if typed.to_int() is some(number) { paper.write(number) }
+  session.send_keys("{keys}\r")
+  _ = session.render((edit provider) => with ui.View = edit provider { handle(edit app) })
+  expect app.sheet.plan == paper.as_plan()
+}
