@@ -29,6 +29,9 @@
 - A starting load that doesn't fit is refused.
 - Entries are whole numbers: up to 9999 tons in or out, and 1 to 99 hours. A new stage takes 6 hours.
   A figure that's too wide for its cell shows as `#####`.
+- Any character that isn't a command, and anything pasted, goes into the entry, so a slip is refused
+  and never dropped. Spaces before an entry or around a paste don't count.
+- Backspace clears the cell too, when there's no entry to erase.
 - Each tank has its own pump, and all three can run at once.
 - A proposal first cuts the trainee's ballast to what the pumps and tanks allow. From there it tries
   tank levels in steps of 100 t, and empty and full, so it can miss a plan that needs finer ones. It

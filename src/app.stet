@@ -187,12 +187,17 @@ pub fn App.show_help(edit self) { @mode = :reading_help }
 // Drops an entry or a proposal, or closes the help.
 pub fn App.cancel(edit self) { @mode = :browsing }
 
-pub fn App.type_char(edit self, char: Char) {
-  if edit @mode is :typing(entry) { entry.push_char(char) } else { @mode = :typing("{char}") }
+// A space doesn't begin an entry, since there would be nothing to see.
+pub fn App.type_text(edit self, text: Str) {
+  if edit @mode is :typing(entry) {
+    entry.add(text)
+  } else if not text.is_blank() {
+    @mode = :typing(text)
+  }
 }
 
 pub fn App.erase_char(edit self) {
-  if edit @mode is :typing(entry) and entry.size > 1 { _ = entry.pop() } else { @cancel() }
+  if edit @mode is :typing(entry) and entry.char_count() > 1 { _ = entry.pop() } else { @cancel() }
 }
 
 // An entry that's refused stays, to be corrected.

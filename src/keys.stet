@@ -28,18 +28,25 @@ fn move_around(edit app: App) {
   if ui.is_pressed(:end) { app.move_selection(app.sheet.plan.stages.size, 0) }
 }
 
-// A point or a comma is typed and then refused, since dropping it would turn 2,5 into 25.
-fn type_number(edit app: App) {
-  for char in "0123456789+-.,".chars {
-    if ui.is_pressed(:char(char)) { app.type_char(char) }
-  }
+// Whatever isn't a command is typed, even if it will be refused, since dropping a character would
+// turn 2,5 into 25. So this comes after the commands.
+fn type_the_rest(edit app: App) {
+  ui.on_event(event => {
+    match event {
+      :key(:char(char), :plain) => app.type_text("{char}")
+      :paste(text) => app.type_text(text.trim())
+      else => return false
+    }
+
+    true
+  })
 }
 
 fn while_typing(edit app: App) {
-  type_number(edit app)
   if ui.is_pressed(:enter, help: "set") { app.finish_entry() }
   if ui.is_pressed(:escape, help: "cancel") { app.cancel() }
   if ui.is_pressed(:backspace, help: "erase") { app.erase_char() }
+  type_the_rest(edit app)
 }
 
 fn while_reviewing(edit app: App) {
@@ -56,7 +63,6 @@ fn while_reading_help(edit app: App) {
 }
 
 fn while_browsing(edit app: App) {
-  type_number(edit app)
   if ui.is_pressed(:delete) or ui.is_pressed(:backspace) { app.clear_cell() }
   if is_letter_pressed('b', 'β', "ballast") { app.propose_ballast() }
   if is_letter_pressed('a', 'α', "add stage") { app.add_stage() }
@@ -67,6 +73,7 @@ fn while_browsing(edit app: App) {
   if is_letter_pressed('u', 'θ', "undo") { app.undo() }
   if ui.is_pressed(:char('?'), help: "help") { app.show_help() }
   if is_letter_pressed('q', ';', "quit") { ui.quit() }
+  type_the_rest(edit app)
 }
 
 pub fn handle(edit app: App) {

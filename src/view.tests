@@ -57,6 +57,7 @@ test "moving sets a cell too, and Escape leaves it as it was" {
   expect screen_after("12{right}-34{down}").contains("1 6 +12 -34! ·")
   expect screen_after("12{escape}") == screen_after("")
   expect screen_after("123{backspace}\r").contains("1 6 +12 ·")
+  expect screen_after("λ{backspace}") == screen_after("") and screen_after(" ") == screen_after("")
 }
 
 test "the hours and the starting load can be changed" {
@@ -183,9 +184,10 @@ test "whatever keys are pressed, the selected row shows the tons entered" (
   extra_rows: u8,
 ) {
   var app = App.new(), session = ui.Session.new((80 + extra_columns % 60, 24 + extra_rows % 30))
+  typing = "0123456789+-.,ο".char_list().map(char => tui.Event.key(:char(char), :plain))
   _ = session.render((edit provider) => with ui.View = edit provider { show(edit app) })
   for choice in choices.first_items(40) {
-    events = session.active_events()
+    events = session.active_events() + typing
     session.send_event(events[choice % events.size])
     frame = session.render((edit provider) => with ui.View = edit provider { show(edit app) })
     total = "{tons_entered(app.shown_sheet())}"
