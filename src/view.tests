@@ -47,6 +47,13 @@ test "a small window asks for more room" {
   expect frame_after("", each((79, 24), (80, 23))).text().contains("at least 80 by 24")
 }
 
+test "a small window doesn't accept a proposal that it can't show, but q still quits" {
+  var app = App.new(), session = ui.Session.new((79, 24))
+  session.send_keys("b\rq")
+  _ = session.render((edit provider) => with ui.View = edit provider { show(edit app) })
+  expect app.sheet.plan == exercises[0].plan and session.has_quit()
+}
+
 test "Enter sets a cell, and every later stage follows" {
   screen = screen_after("1000\r{end}")
   expect screen.contains("1 6 +1000 · · · +6000 -500 -800 -500 14200")
