@@ -275,3 +275,29 @@ test "a cell is set only to the number that all of the typing spells" (strokes: 
   _ = session.render((edit provider) => with ui.View = edit provider { handle(edit app) })
   expect app.sheet.plan == paper.as_plan()
 }
+
+type Narrow = Int where 1 <= it <= 79
+type Short = Int where 1 <= it <= 23
+type SmallWindow = narrow(Narrow) | short(Short)
+
+test "while the window is too small, nothing that's pressed changes anything" (
+  window: SmallWindow,
+  actions: Actions,
+) {
+  // Browsing, typing, reviewing and reading the help.
+  opening = each("", "12", "nn6000\rb", "?")
+  var app = App.new(), session = ui.Session.new((80, 24))
+  _ = screen_after(edit session, edit app, opening)
+  expect opening.is_empty() or app.mode is not :browsing
+
+  before = (app.sheet, app.mode)
+  session.resize(match window {
+    :narrow(columns) => (columns, 24)
+    :short(rows) => (80, rows)
+  })
+
+  for keys in actions.map(keys_for) + ["\r"] {
+    _ = screen_after(edit session, edit app, keys)
+    expect (app.sheet, app.mode) == before
+  }
+}
