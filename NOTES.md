@@ -42,4 +42,5 @@
 - A plan that passes is left as it is.
 - There's no proposal while the grain itself doesn't fit.
 - `[` and `]` swap only the grain of two stages. Ballast and hours stay where they are.
+- While the window is too small for the table, the keys do nothing but quit.
 - The letter keys also work while the keyboard is switched to Greek.

@@ -62,6 +62,10 @@ fn while_reading_help(edit app: App) {
   }
 }
 
+pub fn handle_quit() {
+  if is_letter_pressed('q', ';', "quit") { ui.quit() }
+}
+
 fn while_browsing(edit app: App) {
   if ui.is_pressed(:delete) or ui.is_pressed(:backspace) { app.clear_cell() }
   if is_letter_pressed('b', 'β', "ballast") { app.propose_ballast() }
@@ -72,7 +76,7 @@ fn while_browsing(edit app: App) {
   if is_letter_pressed('n', 'ν', "next plan") { app.next_exercise() }
   if is_letter_pressed('u', 'θ', "undo") { app.undo() }
   if ui.is_pressed(:char('?'), help: "help") { app.show_help() }
-  if is_letter_pressed('q', ';', "quit") { ui.quit() }
+  handle_quit()
   type_the_rest(edit app)
 }
 
@@ -83,7 +87,7 @@ pub fn handle(edit app: App) {
       == if ui.is_pressed(:enter) returned true { proposal } else { old app.sheet.plan }
   }
 
-  // No key accepts a proposal that the trainee hasn't been shown.
+  // No one key both asks for a proposal and accepts it.
   claim if old app.mode is not :reviewing(_) { App.accept_proposal never called }
 
   ui.intercept_keys(_ => {

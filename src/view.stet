@@ -16,12 +16,16 @@ const min_rows = 24
 const max_columns = 116
 
 pub fn show(edit app: App) {
-  keys.handle(edit app)
   ui.with_size((columns, rows) => {
+    // The trainee couldn't see what any other key did.
     if columns < min_columns or rows < min_rows {
-      return ui.text("Please make the window at least {min_columns} by {min_rows}.")
+      keys.handle_quit()
+      return ui.text(
+        "Please make the window at least {min_columns} by {min_rows}, or press q to quit."
+      )
     }
 
+    keys.handle(edit app)
     ui.column(width: :fixed(min(columns, max_columns)), height: :fill, () => {
       if app.mode is :reading_help { help.show() } else { main_screen(app, rows) }
       ui.key_help()
