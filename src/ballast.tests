@@ -284,3 +284,13 @@ test "the search leaves a plan that's right at its limits" (water: Water, pours:
   at_limits = plan_near_limits(water, pours.map(pour => Pour { ..pour, beyond: 0 }), 1)
   if flagged(at_limits).all(row => row == 0) { expect search(at_limits, step_tons) == at_limits }
 }
+
+test "entries that aren't whole hundreds don't hide ballast that passes" {
+  var hurried = exercises[1].plan
+  for at, hours in [2, 2, 2, 2, 6] {
+    hurried.stages[at].hours = hours
+    for tank in 5..8 { hurried.stages[at].moves[tank] = -250 }
+  }
+
+  expect flagged(propose(hurried)) == []
+}
