@@ -294,3 +294,28 @@ test "entries that aren't whole hundreds don't hide ballast that passes" {
 
   expect flagged(propose(hurried)) == []
 }
+
+// What's asked of a pump in an hour, which is then cut to what it can do.
+table Pump | tons: Pumped {
+  emptying | -700
+  idle     | 0
+  filling  | 700
+}
+
+test "whatever ballast was entered, a proposal does as well as pumps that run flat out" (
+  water: Water,
+  pours: [Pour; 2],
+  pumps: [Pump; 3],
+) {
+  // This grain is as much as those pumps can make up for.
+  flat_out = [pumps[0].tons, pumps[1].tons, pumps[2].tons]
+  known =
+    plan_near_limits(water, pours.map(pour => Pour { ..pour, beyond: 0, ballast: flat_out }), 1)
+
+  var entered = copy known
+  for at, pour in pours {
+    for tank in 0..3 { entered.stages[at].moves[5 + tank] = pour.ballast[tank] }
+  }
+
+  expect flagged(propose(entered)).size <= flagged(known).size
+}
