@@ -33,10 +33,10 @@
   and never dropped. Spaces before an entry or around a paste don't count.
 - Backspace clears the cell too, when there's no entry to erase.
 - Each tank has its own pump, and all three can run at once.
-- A proposal first cuts the trainee's ballast to what the pumps and tanks allow. From there it tries
-  tank levels in steps of 100 t, and empty and full, so it can miss a plan that needs finer ones. It
-  prefers the fewest failed stages, then the least excess over the limits, and then the fewest tons
-  changed. So it may leave a stage right at a limit.
+- A proposal first cuts the trainee's ballast to what the pumps and tanks allow. It then tries tank
+  levels that are empty, full or whole steps of 100 t from those, and does the same with steps from
+  the starting levels. It prefers the fewest failed stages, then the least excess over the limits,
+  and then the fewest tons changed. So it may leave a stage right at a limit.
 - A stage's excess is in thousandths of each limit that it breaks, rounded up and added together.
   For that ranking alone, bending that's over the limit is measured at whole meters.
 - A plan that passes is left as it is.

@@ -86,7 +86,7 @@ finishes, and not that the program can't crash.
 ## What's only tested
 - That a proposal is the best on its grid. The search is compared with trying every choice of
   ballast: in steps of 100 t with odd tons near the limits, over one long stage or two short ones,
-  and in steps of 500 t over two long ones.
+  and in steps of 500 t over two long ones. It's also compared with pumps that run flat out.
 - Which key makes which edit, which entries are accepted, and the figures in the table. Random
   edits, proposals and undos are made both on the screen and on a plain table, and every entry, total
   and verdict is compared, in the printout too.
@@ -95,4 +95,5 @@ finishes, and not that the program can't crash.
 
 Depths and bending are also compared with a model that floats the hull slice by slice.
 
-Each entry's range is checked as it's entered. A proposal takes about 25 ms for each stage.
+Each entry's range is checked as it's entered. A proposal takes about 25 ms for each stage, or
+twice that if a ballast entry isn't in whole hundreds.

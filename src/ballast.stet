@@ -28,11 +28,11 @@ data Route { cost: Cost, origin: Size }
 // a number whose last digit is the last tank's.
 data Grid { levels: List<List<Int>> }
 
-// Each tank may be empty, full, or a whole number of steps from its planned level.
-fn Grid.around(planned: Contents, step: Int) -> Grid {
+// Each tank may be empty, full, or a whole number of steps from its level in `anchor`.
+fn Grid.around(anchor: Contents, step: Int) -> Grid {
   levels = tanks.map(tank => {
     var choices: List<Int> = [0]
-    for level in planned[Int(tank)] % step..=tank.capacity by step { choices.push_unique(level) }
+    for level in anchor[Int(tank)] % step..=tank.capacity by step { choices.push_unique(level) }
     choices.push_unique(tank.capacity)
     choices
   })
@@ -96,10 +96,16 @@ fn charge_for_limits(edit routes: List<Route?>, grid: Grid, planned: Contents) {
 // A stage's grid, and for each of its points, where the best route to it came from.
 data Trail { grid: Grid, origins: List<u32?> }
 
-// Every row of this plan has to fit, and its pumps have to keep up.
-fn search(planned: Plan, step: Int) -> Plan {
-  claim result.start == planned.start and result.stages.size == planned.stages.size
-  claim every at, stage in result.stages { has_same_grain_and_hours(stage, planned.stages[at]) }
+// What a grid's steps are counted from.
+type Anchor = planned_levels | starting_levels
+
+data Candidate { plan: Plan, cost: Cost }
+
+fn best_on_grid(planned: Plan, anchor: Anchor, step: Int) -> Candidate {
+  claim result.plan.start == planned.start and result.plan.stages.size == planned.stages.size
+  claim every at, stage in result.plan.stages {
+    has_same_grain_and_hours(stage, planned.stages[at])
+  }
 
   var rows = planned.contents_by_row(), trails = List<Trail>()
   var grid = Grid { levels: tanks.map(tank => [planned.start[Int(tank)]]) }
@@ -109,7 +115,8 @@ fn search(planned: Plan, step: Int) -> Plan {
       if edit routes[point] is some(route) { route.origin = point }
     }
 
-    for axis, targets in Grid.around(rows[at + 1], step).levels {
+    anchor_row = if anchor is :planned_levels { at + 1 } else { 0 }
+    for axis, targets in Grid.around(rows[anchor_row], step).levels {
       routes = run_pump(edit grid, routes, axis, targets, stage)
     }
 
@@ -118,7 +125,8 @@ fn search(planned: Plan, step: Int) -> Plan {
   }
 
   // Follow the best route back to the start.
-  best = routes.filter_map(found => found?.cost).min() else panic("the plan itself is a route")
+  best =
+    routes.filter_map(found => found?.cost).min() else panic("the plan, or idle pumps, is a route")
   var point = routes.find_where(found => found?.cost == best) else panic("that cost is a route's")
   for at, trail in reverse trails {
     trail.grid.fill_tanks(point, edit rows[at + 1])
@@ -132,7 +140,24 @@ fn search(planned: Plan, step: Int) -> Plan {
     }
   }
 
-  found
+  Candidate { plan: found, cost: best }
+}
+
+// Steps from the planned levels keep the trainee's odd tons, but only steps from the starting
+// levels let a pump run at its full rate. Without odd tons, the two grids are the same.
+//
+// Every row of this plan has to fit, and its pumps have to keep up.
+fn search(planned: Plan, step: Int) -> Plan {
+  claim result.start == planned.start and result.stages.size == planned.stages.size
+  claim every at, stage in result.stages { has_same_grain_and_hours(stage, planned.stages[at]) }
+
+  best = best_on_grid(planned, :planned_levels, step)
+  if planned.stages.any(stage => tanks.any(tank => stage.moves[Int(tank)] % step != 0)) {
+    rival = best_on_grid(planned, :starting_levels, step)
+    if rival.cost < best.cost { return rival.plan }
+  }
+
+  best.plan
 }
 
 // Returns the plan with the ballast that fails the fewest stages, then passes the limits by least,

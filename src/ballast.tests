@@ -220,10 +220,10 @@ fn rank_of(candidate: Plan, wanted: Plan) -> Rank {
 }
 
 // The levels that NOTES.md says are tried, and that the pump can reach from this one.
-fn levels_within_reach(level: Int, planned: Int, capacity: Int, reach: Int) -> List<Int> {
+fn levels_within_reach(level: Int, from: Int, capacity: Int, reach: Int) -> List<Int> {
   var levels = List<Int>()
   for tons in max(level - reach, 0)..=min(level + reach, capacity) {
-    if tons == 0 or tons == capacity or (tons - planned) % 100 == 0 { levels.push(tons) }
+    if tons == 0 or tons == capacity or (tons - from) % 100 == 0 { levels.push(tons) }
   }
 
   levels
@@ -231,14 +231,20 @@ fn levels_within_reach(level: Int, planned: Int, capacity: Int, reach: Int) -> L
 
 // A plain model, which tries every move of all three pumps from every load that can be reached.
 fn best_rank(wanted: Plan) -> Rank {
+  min(best_rank_from(wanted, row => row), best_rank_from(wanted, _ => 0))
+}
+
+// Each row's steps are counted from the levels at the row that `anchor_of` gives.
+fn best_rank_from(wanted: Plan, anchor_of: fn(Int) -> Int) -> Rank {
   var reached = Map<Contents, Rank>.of_pairs([(wanted.start, (0, 0, 0))])
   for at, stage in wanted.stages {
     planned = wanted.contents_by_row()[at + 1]
+    from = wanted.contents_by_row()[anchor_of(at + 1)]
     var next = Map<Contents, Rank>()
     for before, so_far in reached {
-      afts = levels_within_reach(before[5], planned[5], 2500, 300 * stage.hours)
-      mids = levels_within_reach(before[6], planned[6], 4000, 400 * stage.hours)
-      fores = levels_within_reach(before[7], planned[7], 2500, 300 * stage.hours)
+      afts = levels_within_reach(before[5], from[5], 2500, 300 * stage.hours)
+      mids = levels_within_reach(before[6], from[6], 4000, 400 * stage.hours)
+      fores = levels_within_reach(before[7], from[7], 2500, 300 * stage.hours)
       for aft in afts {
         for mid in mids {
           for fore in fores {
@@ -269,6 +275,8 @@ test "no ballast in steps of 100 t ranks above the proposal, over two stages" (
 }
 
 test "no ballast in steps of 100 t ranks above the proposal, with time to fill any tank" {
+  set_time_limit(120s)
+
   // The first can be mended, and the second can't.
   (pour, failures) = each(
     (Pour { toward: [0, 6000, 6000, 0, 0], beyond: 700, ballast: [-149, 633, 12] }, 0),
