@@ -75,10 +75,10 @@ finishes, and not that the program can't crash.
 - **The verdict.** The title's verdict reads PASSES only if the plan given to the table passes, and
   otherwise FAILS. The printout is of the trainee's own plan, never a proposal, and ends with that
   plan's verdict. The proofs stop at that text, before it reaches the terminal.
-- **Proposals.** One never overfills a tank, takes out water that isn't there or outruns a pump, and
-  it leaves the grain, the hours and the starting load alone. Asking is refused only if the grain
-  doesn't fit, and a plan that passes is left as it is. The search's measure of a load is zero
-  exactly when that load wouldn't be flagged.
+- **Proposals.** One never overfills a tank, takes out water that isn't there or outruns a pump,
+  because that's checked on every call. It leaves the grain, the hours and the starting load alone.
+  Asking is refused only if the grain doesn't fit, and a plan that passes is left as it is. The
+  search's measure of a load is zero exactly when that load wouldn't be flagged.
 - **Accepting.** Asking for a proposal doesn't change the plan. What's under review is the proposal
   for the plan as it stands. Meanwhile only Enter changes the plan, and it changes it to that
   proposal.

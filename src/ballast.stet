@@ -186,5 +186,7 @@ pub fn propose(current: Plan, step: Int = step_tons) -> Plan {
   proof pumping.a_plan_that_fits_has_grain_that_does(planned)
   found = search(planned, step)
   prove every at, stage in found.stages { has_same_grain_and_hours(stage, current.stages[at]) }
-  pumping.as_far_as_possible(found)
+  possible = pumping.as_far_as_possible(found)
+  if possible != found { panic("the search keeps within the tanks and pumps") }
+  possible
 }

@@ -1,4 +1,4 @@
-// What the pumps and tanks can really do. Every ballast proposal ends by passing through here.
+// What the pumps and tanks can really do. Every ballast proposal is checked against this.
 import ./limits { pump_limit, pumps_keep_up }
 import ./plan { Hours, Move, Plan, Stage, added, removed, same_moves_add_up_alike }
 import ./ship { Compartment, Contents, compartment_count }
