@@ -61,9 +61,10 @@ finishes, and not that the program can't crash.
 
 - **Tons.** The tons in each compartment after any stage, and their total, equal the starting load,
   plus everything added, less everything removed.
-- **Edits.** An entry changes only its own cell, to the number typed, and clearing a cell changes no
-  other. Adding or removing a stage leaves the others as they were. Moving grain swaps only the
-  grain of two stages. Undo brings back exactly the plan from before the last change.
+- **Edits.** An entry is accepted exactly when it's a whole number in its cell's range. It changes
+  only that cell, to that number, and clearing a cell changes no other. Adding or removing a stage
+  leaves the others as they were. Moving grain swaps only the grain of two stages. Undo brings back
+  exactly the plan from before the last change.
 - **Depth.** For any load that fits, the sea water displaced weighs what the ship does and acts at
   the same place, and neither end leaves the water or goes under it.
 - **Bending.** It equals the textbook formula in src/statics.stet, is zero at both ends, and obeys
@@ -71,7 +72,8 @@ finishes, and not that the program can't crash.
   between whole meters too, and is less than 0.1 t·m too high.
 - **Passing.** A plan passes only if, at the start and after every stage, everything fits, both ends
   are within their depths, the bending is within its limit all along the hull, and the pumps keep
-  up. No stage that meets all of those, with 0.1 t·m of bending to spare, is flagged.
+  up. Every stage that breaks one of those is flagged, and none is that meets them all with 0.1 t·m
+  of bending to spare.
 - **The verdict.** The title's verdict reads PASSES only if the plan given to the table passes, and
   otherwise FAILS. The printout is of the trainee's own plan, never a proposal, and ends with that
   plan's verdict. The proofs stop at that text, before it reaches the terminal.
@@ -79,21 +81,23 @@ finishes, and not that the program can't crash.
   because that's checked on every call. It leaves the grain, the hours and the starting load alone.
   Asking is refused only if the grain doesn't fit, and a plan that passes is left as it is. The
   search's measure of a load is zero exactly when that load wouldn't be flagged.
-- **Accepting.** Asking for a proposal doesn't change the plan. What's under review is the proposal
-  for the plan as it stands. Meanwhile only Enter changes the plan, and it changes it to that
-  proposal.
+- **Accepting.** Asking for a proposal doesn't change the plan, and a proposal that differs from it
+  goes under review. What's under review is the proposal for the plan as it stands. Meanwhile only
+  Enter changes the plan, and it changes it to that proposal.
 
 ## What's only tested
 - That a proposal is the best on its grid. The search is compared with trying every choice of
   ballast: in steps of 100 t with odd tons near the limits, over one long stage or two short ones,
   and in steps of 500 t over two long ones. It's also compared with pumps that run flat out.
-- Which key makes which edit, which entries are accepted, and the figures in the table. Random
-  edits, proposals and undos are made both on the screen and on a plain table, and every entry, total
-  and verdict is compared, in the printout too.
+- Which key makes which edit, and the figures in the table. Random edits, proposals and undos are
+  made both on the screen and on a plain table, and every entry, total and verdict is compared, in
+  the printout too.
+- That everything typed or pasted reaches the entry, and that a window too small for the table takes
+  no key but `q`.
 - Everything else that's drawn or printed: the pictures, the rounding of depths and percentages, the
   marks, the stages that a verdict names, and the sentences under the table.
 
 Depths and bending are also compared with a model that floats the hull slice by slice.
 
-Each entry's range is checked as it's entered. A proposal takes about 25 ms for each stage, or
-twice that if a ballast entry isn't in whole hundreds.
+A proposal takes about 25 ms for each stage, or twice that if a ballast entry isn't in whole
+hundreds.

@@ -42,6 +42,12 @@ spec fn has_one_cell_set(now: Plan, was: Sheet, number: Int) -> Bool {
   }
 }
 
+// The numbers that the selected cell takes.
+spec fn cell_takes(sheet: Sheet, number: Int) -> Bool {
+  place = compartment_in(sheet.column) else return sheet.row > 0 and 1 <= number <= 99
+  if sheet.row == 0 { 0 <= number <= place.capacity } else { number.abs() <= 9999 }
+}
+
 // Two rows have exchanged their five holds' entries, and no other cell has changed.
 spec fn has_grain_swapped(now: Plan, was: Plan, a: Int, b: Int) -> Bool {
   now.stages.size == was.stages.size and every row in 0..=now.stages.size {
@@ -208,13 +214,21 @@ pub fn App.finish_entry(edit self) {
     @sheet == old @sheet
   }
 
+  claim if old @mode is :typing(typed) {
+    (@mode is :browsing) == (typed.to_int() is some(number) and cell_takes(old @sheet, number))
+  }
+
   :typing(typed) = @mode else return
   number = typed.to_int() else return @notice.add("Type a whole number, such as 6000 or -500.")
   if @change((edit sheet) => sheet.set_cell(number)) { @mode = :browsing }
 }
 
 pub fn App.clear_cell(edit self) {
-  claim @sheet == old @sheet or has_one_cell_set(@sheet.plan, old @sheet, 0)
+  claim if @mode is not :reviewing(_) and cell_takes(old @sheet, 0) {
+    has_one_cell_set(@sheet.plan, old @sheet, 0)
+  } else {
+    @sheet == old @sheet
+  }
 
   _ = @change((edit sheet) => sheet.set_cell(0))
 }
@@ -268,6 +282,9 @@ pub fn App.next_exercise(edit self) {
 
 pub fn App.propose_ballast(edit self) {
   claim @sheet == old @sheet
+  claim if ballast.propose(@sheet.plan) returns made and made != @sheet.plan {
+    @mode == :reviewing(made)
+  }
 
   proposal = ballast.propose(@sheet.plan) catch misfit {
     @notice =

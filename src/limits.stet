@@ -158,6 +158,7 @@ pub fn conditions(plan: Plan) -> List<Condition> {
 pub fn flagged_rows(rows: [Condition]) -> List<Size> {
   claim result.is_empty() == every condition in rows { condition.passes() }
   claim every row in result { row < rows.size and not rows[row].passes() }
+  claim every row, condition in rows { condition.passes() or result.has(row) }
 
   var flagged = List<Size>()
   for row, condition in rows {
@@ -185,6 +186,13 @@ pub proof fn a_plan_passes_only_if_every_row_does(plan: Plan, row: Size) {
   require flagged_rows(conditions(plan)).is_empty(), row <= plan.stages.size
   claim is_safe(plan.contents_by_row()[row])
   claim row == 0 or pumps_keep_up(plan.stages[row - 1])
+}
+
+pub proof fn every_bad_row_is_flagged(plan: Plan, row: Size) {
+  require row <= plan.stages.size
+  require not is_safe(plan.contents_by_row()[row])
+    or (row > 0 and not pumps_keep_up(plan.stages[row - 1]))
+  claim flagged_rows(conditions(plan)).has(row)
 }
 
 pub proof fn no_good_row_is_flagged(plan: Plan, row: Size) {
