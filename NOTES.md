@@ -8,7 +8,13 @@
 - **Is trim limited?** The spec names only depth and bending limits. Each end has a least and a
   greatest depth, and trim is shown but has no limit of its own.
 - **Which way should doubt go at the bending limit?** The peak usually has no exact value, so it's
-  rounded up, by less than 0.1 t·m. A stage that's within the limit by less than that may be flagged.
+  rounded up, by less than 0.1 t·m. A stage that's within the limit by less than that may be flagged,
+  as a start of 1168, 260, 110, 17, 3139, 1644, 1412, 2417 is, at 99,999.9996 t·m.
+- **Must a proposal find a passing plan whenever there is one?** It works in steps of 100 t, so it
+  misses one that passes only between two steps, and then suggests changing the grain or the hours.
+  Finding them all would take an exact solver, and would propose odd tons.
+- **Should quitting ask first?** It doesn't, and only the plan on the screen is printed. The Greek
+  keyboard's `q` key sends `;`, so a `;` quits on any keyboard.
 - **How long does a pump run?** The trainee enters each stage's hours. The grain loader has no rate.
 
 ## Rules that must always hold
@@ -42,5 +48,8 @@
 - A plan that passes is left as it is.
 - There's no proposal while the grain itself doesn't fit.
 - `[` and `]` swap only the grain of two stages. Ballast and hours stay where they are.
+- The sentences under the table get two lines, and end in `…` if there are more. Every problem is
+  still marked in the table.
+- Alt with a key counts as Esc and then that key.
 - While the window is too small for the table, the keys do nothing but quit.
 - The letter keys also work while the keyboard is switched to Greek.
