@@ -1,4 +1,5 @@
 // What each key does.
+import unicode
 import extra/term_ui as ui
 import ./app { App }
 
@@ -34,7 +35,7 @@ fn type_the_rest(edit app: App) {
   ui.on_event(event => {
     match event {
       :key(:char(char), :plain) => app.type_text("{char}")
-      :paste(text) => app.type_text(text.trim())
+      :paste(text) => app.type_text(unicode.trim(text))
       else => return false
     }
 

@@ -262,11 +262,13 @@ test "a cell is set only to the number that all of the typing spells" (strokes: 
 
     if stroke is :paste(_) | :paste_other(_) {
       keys += "\x1b[200~{text}\x1b[201~"
-      typed += text.trim()
+      typed += unicode.trim(text)
     } else if not typed.is_empty() or not commands.contains(text) {
       keys += text
-      typed = (typed + text).trim_start()
+      typed += text
     }
+
+    if typed.is_blank() { typed.clear() }
   }
 
   var app = App.new(), session = ui.Session.new((80, 24)), paper = Paper.new(0)

@@ -99,6 +99,12 @@ test "a number may be pasted, in whole or in part" {
   expect screen_after("{typed}\r") == screen_after("1500\r")
 }
 
+test "a space of any width doesn't count before an entry, or around a paste" {
+  typed = each("\u{2000}\x1b[200~1\x1b[201~", "\x1b[200~\u{a0}1\u{a0}\x1b[201~")
+  expect screen_after("{typed}\r") == screen_after("1\r")
+  expect screen_after("\u{2000}α") == screen_after("a")
+}
+
 test "typing shows what the tank has, and what its pump can do" {
   expect screen_after("{down}{right.repeat(6)}-")
     .contains("Mid tank has 3200 of 4000 t before this stage. Its pump moves up to 2400 t in 6 h.")
