@@ -56,13 +56,16 @@ fn float_by_slices(load: Load) -> Floated {
 
   arms = List.filled_by(count, slice => (F64(slice) + 0.5) * width - 90.0)
   tons_per_meter_of_depth = 1.025 * 30.0 * width
+
+  // When the hull tilts, the water under a slice is a wedge, with a moment of its own.
+  wedge_moment_per_slope = tons_per_meter_of_depth * width * width / 12.0
   var mean = 0.0, slope = 0.0
   for _ in 0..12 {
     var force = 0.0, turning = 0.0
     for slice, arm in arms {
       excess = tons[slice] - tons_per_meter_of_depth * (mean + slope * arm)
       force += excess
-      turning += excess * arm
+      turning += excess * arm - wedge_moment_per_slope * slope
     }
 
     mean += force / 5500.0
@@ -72,7 +75,9 @@ fn float_by_slices(load: Load) -> Floated {
   var shear = 0.0, ton_meters: List<F64> = [0.0]
   for slice, arm in arms {
     excess = tons[slice] - tons_per_meter_of_depth * (mean + slope * arm)
-    ton_meters.push(ton_meters[slice] + (shear + excess / 2.0) * width)
+    ton_meters.push(
+      ton_meters[slice] + (shear + excess / 2.0) * width + wedge_moment_per_slope * slope
+    )
     shear += excess
   }
 
@@ -80,6 +85,14 @@ fn float_by_slices(load: Load) -> Floated {
 }
 
 test "depths and bending match a hull that's floated slice by slice" (shares: [u8; 8]) {
+  expect_model_agrees(shares)
+}
+
+test "they match when the hull is far down by the stern" {
+  expect_model_agrees([244, 59, 77, 158, 12, 216, 207, 14])
+}
+
+fn expect_model_agrees(shares: [u8; 8]) {
   var contents: ship.Contents = no_load
   for at, place in Compartment.all { contents[at] = place.capacity * shares[at] / 255 }
 
