@@ -152,6 +152,52 @@ test "b shows a proposal beside the trainee's figures, and Escape drops it" {
   expect screen_after("nb{escape}{down}") == screen_after("n{down}")
 }
 
+// The keys of one burst reach the program together, as they do if pressed during a search.
+fn App.after(self, bursts: [Str]) -> App {
+  var app = self, session = ui.Session.new((80, 24))
+  for keys in bursts { session.send_keys(keys, uses_alt: false) }
+  _ = session.render((edit provider) => with ui.View = edit provider { show(edit app) })
+  app
+}
+
+// Enters twenty stages of two hours, four for each hold from the bow, and selects stage 5.
+fn twenty_stages() -> Text {
+  var keys = "nnx"
+  for stage in 0..20 {
+    hold = right.repeat(5 - stage / 4)
+    ballast = "{right.repeat(8)}-125{left}-200{left}-125\r"
+    keys += "a{left.repeat(8)}2{hold}1500{ballast}"
+  }
+
+  keys + home + down.repeat(5)
+}
+
+test "a declined proposal isn't accepted when [, b and Enter follow the Esc closely" {
+  set_time_limit(120s)
+  entered = App.new().after([twenty_stages()])
+  meant = entered.after(["[b\r"]).sheet.plan
+  expect meant.stages[3].moves[..5] == [0, 0, 0, 1500, 0]
+  expect meant.stages[4].moves[..5] == [0, 0, 0, 0, 1500]
+
+  expect entered.after(["b", "{escape}[", "b", "\r"]).sheet.plan == meant
+  expect entered.after(["b", "{escape}[b", "\r"]).sheet.plan == entered.sheet.plan
+}
+
+test "Esc declines a proposal when [ or O, and then Enter, are right behind it" {
+  plan = App.new().after(["{down}b{escape}{each("[", "O")}\r"]).sheet.plan
+  for stage in plan.stages { expect stage.moves[5..] == [-500, -800, -500] }
+}
+
+test "Esc drops an entry when [ or O is right behind it" {
+  expect screen_after("12{escape}{each("[", "[b", "Ob", "]1")}\r") == screen_after("")
+}
+
+test "the arrows move under a proposal, with no pause between the keys" {
+  screen = screen_after("b{down}{down}\r")
+  expect screen.contains("Filled from the bow FAILS at stage 4") and screen.contains("After 3")
+  expect screen.contains("1 6 · · · · +6000 -200 -900 -1500")
+}
+
 test "Enter accepts a proposal, and u takes it back" {
   expect screen_after("nb\r").contains("poor ballast PASSES")
   expect screen_after("nb\ru{down}") == screen_after("n{down}")
