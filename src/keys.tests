@@ -278,6 +278,87 @@ test "a cell is set only to the number that all of the typing spells" (strokes: 
   expect app.sheet.plan == paper.as_plan()
 }
 
+// Sends each burst of keys as one read from the terminal.
+fn App.after(self, bursts: [Str]) -> App {
+  var app = self, session = ui.Session.new((80, 24))
+  for keys in bursts { session.send_keys(keys, uses_alt: false) }
+  _ = session.render((edit provider) => with ui.View = edit provider { handle(edit app) })
+  app
+}
+
+// Whether Esc and these are how a terminal sends a key of the table's, or the mouse. Those that
+// end in ~ or u go by their numbers, so some are left to a plain test.
+fn may_spell_known_key(keys: Str) -> Bool {
+  if keys.starts_with("[<") or (keys.starts_with("[M") and keys.size >= 5) { return true }
+  rest = keys.strip_prefix("[") else keys.strip_prefix("O") else return false
+  ending = rest.get(rest.bytes.skip(0, ascii_set("0123456789;:"))) else return false
+  "ABCDFH~".has(ending) or (ending == 'u' and rest[0] != 'u') or (ending == 'M' and keys[0] == 'O')
+}
+
+// The keys do what they would have after a pause, except that the first few may be lost with the
+// Esc. A lone [ is never lost, or the b behind it would make the declined proposal again.
+fn expect_escape_counts(app: App, keys: [Char]) {
+  spelled = keys.map(char => "{char}")
+  if may_spell_known_key(spelled.join("")) { return }
+  rushed = app.after(["\x1b" + spelled.join("")])
+  expect List.filled_by(keys.size + 1, lost => lost).any(lost => {
+    paused = app.after(["\x1b", spelled[lost..].join("")])
+    lost != 1 and (rushed.sheet, rushed.mode) == (paused.sheet, paused.mode)
+  })
+}
+
+// A short plan, with a half-typed entry or under a proposal.
+fn awaiting_enter() -> App {
+  app = App.new().after([each("xxx12", "xxxb")])
+  expect app.mode is :typing(_) | :reviewing(_)
+  app
+}
+
+// The keys that can follow Esc in a terminal's sequence.
+const sequence_leads = "[O]P_^X"
+
+type Ascii = u8 where 32 <= it <= 126
+type Rushed = ascii(Ascii) | digit(Digit) | other(Printable) | enter
+
+test "Esc counts, whatever keys come right behind it" (rest: List<Rushed>) {
+  set_time_limit(120s)
+  keys = rest.first_items(5).map(key => match key {
+    :ascii(byte) => Char(byte)
+    :digit(digit) => Char(u8(48 + digit))
+    :other(char) => char
+    :enter => '\r'
+  })
+
+  app = awaiting_enter()
+  expect_escape_counts(app, keys)
+  for lead in sequence_leads.chars { expect_escape_counts(app, [lead] + keys) }
+}
+
+test "Esc counts before any two keys that begin a sequence, and Enter" {
+  app = awaiting_enter()
+  for lead in sequence_leads.chars {
+    for byte in 32..127 { expect_escape_counts(app, [lead, Char(u8(byte)), '\r']) }
+  }
+}
+
+test "a special key that the table doesn't use counts as Esc" {
+  app = awaiting_enter()
+
+  // Insert, F5, Shift-Delete, Ctrl-Up, Shift-Enter and the cursor's position.
+  for keys in ["[2~", "[15~", "[3;2~", "[1;5A", "[13;2u", "[5;5R"] {
+    after = app.after(["\x1b{keys}\r"])
+    expect after.mode is :browsing and after.sheet == app.sheet
+  }
+}
+
+test "the mouse, Delete and Ctrl with a letter leave a proposal or an entry alone" {
+  app = awaiting_enter()
+  for keys in ["\x1b[<0;9;9M\x1b[<0;9;9m", "\x1b[<65;9;9M", "\x1b[3~", "\x01", "\x0c"] {
+    after = app.after([keys])
+    expect (after.sheet, after.mode) == (app.sheet, app.mode)
+  }
+}
+
 type Narrow = Int where 1 <= it <= 79
 type Short = Int where 1 <= it <= 23
 type SmallWindow = narrow(Narrow) | short(Short)
