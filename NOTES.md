@@ -23,7 +23,8 @@
 2. The water holds up exactly what the ship weighs, at the place where that weight acts.
 3. A plan passes only when the start and every stage meet the depth and bending limits.
 4. A ballast proposal never overfills a tank, takes out water that isn't there, or outruns a pump.
-5. A ballast proposal changes only ballast, and only once the trainee accepts it.
+5. A ballast proposal changes only ballast, and only once the trainee accepts it, and never after
+   they've declined it.
 
 ## Other rules
 - A stage is judged as it stands at its end.

@@ -55,6 +55,14 @@ watch each one. Press `b`, and the best ballast that it finds still fails at sta
 | `?` | Show the ship's figures, the limits and the keys |
 | `q` | Quit. Nothing is saved, so the table is printed for you to copy. |
 
+A terminal sends a special key as Esc and a few characters, mostly beginning with `[` or `O`, so it
+can't always tell one from keys that come right behind an Esc, as they do during a search for
+ballast. If they spell a key that the program uses, they count as that key: Esc `[` `A` is Up, and
+Esc `O` `M` is the keypad's Enter. If they spell a mouse report, as Esc `[` `M` and three more
+characters do, they do nothing. Otherwise they count at least as Esc, on a proposal or a half-typed
+entry, and the keys taken up with the Esc may be lost. So a special key that the program doesn't use,
+such as F1 or Shift-Down, drops a proposal or an entry too.
+
 ## What's proved
 The proofs take the ship's figures in src/ship.stet as given. They say what's true when a step
 finishes, and not that the program can't crash.
@@ -83,7 +91,8 @@ finishes, and not that the program can't crash.
   search's measure of a load is zero exactly when that load wouldn't be flagged.
 - **Accepting.** Asking for a proposal doesn't change the plan, and a proposal that differs from it
   goes under review. What's under review is the proposal for the plan as it stands. Meanwhile only
-  Enter changes the plan, and it changes it to that proposal.
+  Enter changes the plan, and it changes it to that proposal. Esc ends the review, and then there's
+  nothing to accept.
 
 ## What's only tested
 - That a proposal is the best on its grid. The search is compared with trying every choice of
@@ -94,6 +103,7 @@ finishes, and not that the program can't crash.
   the printout too.
 - That everything typed or pasted reaches the entry, and that a window too small for the table takes
   no key but `q`.
+- That an Esc is noticed when other keys come right behind it.
 - Everything else that's drawn or printed: the pictures, the rounding of depths and percentages, the
   marks, the stages that a verdict names, and the sentences under the table.
 

@@ -1,6 +1,7 @@
 // What each key does.
 import unicode
 import extra/term_ui as ui
+import extra/tui { Event }
 import ./app { App }
 
 const page_rows = 5
@@ -43,16 +44,52 @@ fn type_the_rest(edit app: App) {
   })
 }
 
+// A terminal sends a special key as Esc and a few characters, so any that the table doesn't use may
+// really be Esc and the keys behind it. Esc, [ and b arrive as Shift-Down.
+fn may_hide_escape(event: Event) -> Bool {
+  match event {
+    :key(:char(_), :plain | :ctrl) | :paste(_) | :mouse(_) => false
+    :key(key, mods) => mods is not :plain or key is :insert | :function(_)
+    :unknown(bytes) => bytes.starts_with("\x1b")
+    :focus_gained | :focus_lost | :answer(_, _) => true  // The program asks for none of these.
+  }
+}
+
+// For what Enter would put in the plan, where a missed Esc does harm.
+fn cancel_on_escape(edit app: App, help: Str) {
+  if ui.is_pressed(:escape, help: help) { app.cancel() }
+  ui.on_event(event => {
+    if may_hide_escape(event) { app.cancel() }
+    may_hide_escape(event)
+  })
+}
+
+// Esc and then [ or O arrive as Alt with that key, if they begin no special key. Both count, since
+// without its [, the next b would make the declined proposal again. Returns true if it took them.
+fn take_escape_pair(edit app: App) -> Bool {
+  if ui.is_pressed(:char('['), mods: :alt) {
+    app.cancel()
+    app.move_grain(-1)
+  } else if ui.is_pressed(:char('O'), mods: :alt) {
+    app.cancel()
+    app.type_text("O")
+  } else {
+    return false
+  }
+
+  true
+}
+
 fn while_typing(edit app: App) {
   if ui.is_pressed(:enter, help: "set") { app.finish_entry() }
-  if ui.is_pressed(:escape, help: "cancel") { app.cancel() }
+  cancel_on_escape(edit app, "cancel")
   if ui.is_pressed(:backspace, help: "erase") { app.erase_char() }
   type_the_rest(edit app)
 }
 
 fn while_reviewing(edit app: App) {
   if ui.is_pressed(:enter, help: "accept") { app.accept_proposal() }
-  if ui.is_pressed(:escape, help: "keep my plan") { app.cancel() }
+  cancel_on_escape(edit app, "keep my plan")
 }
 
 fn while_reading_help(edit app: App) {
@@ -83,9 +120,19 @@ fn while_browsing(edit app: App) {
 
 pub fn handle(edit app: App) {
   // Under a proposal, Enter is the only key that changes the plan, and it puts that proposal there.
+  // Esc and [ are two keys, so the proposal has gone by the time that the grain moves.
   claim if old app.mode is :reviewing(proposal) {
-    app.sheet.plan
-      == if ui.is_pressed(:enter) returned true { proposal } else { old app.sheet.plan }
+    if ui.is_pressed(:char('['), :alt) returned true {
+      app.mode is :browsing and App.accept_proposal never called
+    } else {
+      app.sheet.plan
+        == if ui.is_pressed(:enter) returned true { proposal } else { old app.sheet.plan }
+    }
+  }
+
+  // Esc ends a proposal, so there's nothing left for a later Enter to accept.
+  claim if old app.mode is :reviewing(_) and ui.is_pressed(:escape) returned true {
+    app.mode is :browsing
   }
 
   // No one key both asks for a proposal and accepts it.
@@ -96,6 +143,7 @@ pub fn handle(edit app: App) {
     false
   })
 
+  if take_escape_pair(edit app) { return }
   if app.mode is not :reading_help { move_around(edit app) }
   match app.mode {
     :browsing => while_browsing(edit app)
