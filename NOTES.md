@@ -1,21 +1,9 @@
 # Notes
 
 ## Open questions about the spec
-- **Which ship?** The spec gives no dimensions or limits, so there is one made-up practice ship, in
-  src/ship.stet. Trainees can't change it.
-- **Should a plan be kept between runs?** The spec doesn't speak of files, so the program reads and
-  writes none. It prints the table when it ends.
-- **Is trim limited?** The spec names only depth and bending limits. Each end has a least and a
-  greatest depth, and trim is shown but has no limit of its own.
-- **Which way should doubt go at the bending limit?** The peak usually has no exact value, so it's
-  rounded up, by less than 0.1 t·m. A stage that's within the limit by less than that may be flagged,
-  as a start of 1168, 260, 110, 17, 3139, 1644, 1412, 2417 is, at 99,999.9996 t·m.
-- **Must a proposal find a passing plan whenever there is one?** It works in steps of 100 t, so it
-  misses one that passes only between two steps, and then suggests changing the grain or the hours.
-  Finding them all would take an exact solver, and would propose odd tons.
-- **Should quitting ask first?** It doesn't, and only the plan on the screen is printed. The Greek
-  keyboard's `q` key sends `;`, so a `;` quits on any keyboard.
-- **How long does a pump run?** The trainee enters each stage's hours. The grain loader has no rate.
+- **Should a mouse report count as Esc?** Esc, `[`, `M` and three more
+  characters, all at once, are what an old terminal sends for a click. They do nothing, like any
+  click, so that Esc is lost. Counting clicks as Esc would drop a proposal at a touch of the wheel.
 
 ## Rules that must always hold
 1. The tons aboard after any stage equal the starting load, plus everything added, less everything
@@ -25,8 +13,14 @@
 4. A ballast proposal never overfills a tank, takes out water that isn't there, or outruns a pump.
 5. A ballast proposal changes only ballast, and only once the trainee accepts it, and never after
    they've declined it.
+6. No single slip of a finger in the table ends the program, and going back from the question about
+   quitting loses nothing.
+7. Reading why a stage fails never changes the plan.
 
 ## Other rules
+- There's one fixed ship, in src/ship.stet. Trim is shown, but has no limit of its own.
+- The trainee enters each stage's hours. The grain loader has no rate.
+- The peak bending is rounded up, by less than 0.1 t·m, so doubt at the limit fails the stage.
 - A stage is judged as it stands at its end.
 - A limit may be reached exactly, apart from that rounding of the bending. A depth that breaks a
   limit is never rounded onto it, and bending is rounded up, so a figure always agrees with its flag.
@@ -49,8 +43,10 @@
 - A plan that passes is left as it is.
 - There's no proposal while the grain itself doesn't fit.
 - `[` and `]` swap only the grain of two stages. Ballast and hours stay where they are.
-- The sentences under the table get two lines, and end in `…` if there are more. Every problem is
-  still marked in the table.
+- The sentences under the table get two lines, or as many more as they need, which the table gives
+  up. Only an entry that's hundreds of characters long, or has many lines, ends in `…`.
+- In the table, `q` and `;` (the Greek keyboard's `q`) ask before quitting. `y` quits, Esc or `n` goes
+  back, and any other key or paste does nothing. Ctrl-C and signals don't ask.
 - Alt with a key counts as Esc and then that key.
-- While the window is too small for the table, the keys do nothing but quit.
+- While the window is too small for the table, the keys do nothing but quit, and `q` doesn't ask.
 - The letter keys also work while the keyboard is switched to Greek.

@@ -42,6 +42,9 @@ It opens on a ship that's filled from the bow, which fails at four of its five s
 watch each one. Press `b`, and the best ballast that it finds still fails at stage 4. Now press Esc,
 `n` for a better order of holds, `b` and Enter, and the plan passes.
 
+A proposal tries tank levels in steps of 100 t. It may miss a plan that passes only between two
+steps, so ballast may still be enough when it suggests changing the grain or the hours.
+
 | Key | What it does |
 |-|-|
 | arrows, Tab, Home, End, Page Up, Page Down | Choose a cell. The pictures show its stage. |
