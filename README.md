@@ -56,7 +56,7 @@ steps, so ballast may still be enough when it suggests changing the grain or the
 | `n` | Go to the next practice plan |
 | `u` | Undo |
 | `?` | Show the ship's figures, the limits and the keys |
-| `q` | Quit. Nothing is saved, so the table is printed for you to copy. |
+| `q` | Quit. It asks first: `y` quits, and Esc or `n` goes back. Nothing is saved, so the table is printed for you to copy. |
 
 A terminal sends a special key as Esc and a few characters, mostly beginning with `[` or `O`, so it
 can't always tell one from keys that come right behind an Esc, as they do during a search for
@@ -96,6 +96,8 @@ finishes, and not that the program can't crash.
   goes under review. What's under review is the proposal for the plan as it stands. Meanwhile only
   Enter changes the plan, and it changes it to that proposal. Esc ends the review, and then there's
   nothing to accept.
+- **Quitting.** The table's keys quit only once it has asked, and then exactly when the answer is
+  `y` (or `υ`). Asking and going back leave the plan, the selected cell and undo as they were.
 
 ## What's only tested
 - That a proposal is the best on its grid. The search is compared with trying every choice of
@@ -106,6 +108,8 @@ finishes, and not that the program can't crash.
   the printout too.
 - That everything typed or pasted reaches the entry, and that a window too small for the table takes
   no key but `q`.
+- That `q` brings up the question about quitting, and that only `y`, `n` and Esc answer it.
+  Ctrl-C, signals and `q` in a window that's too small end the program without asking.
 - That an Esc is noticed when other keys come right behind it.
 - Everything else that's drawn or printed: the pictures, the rounding of depths and percentages, the
   marks, the stages that a verdict names, and the sentences under the table.

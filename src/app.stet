@@ -118,6 +118,7 @@ pub type Mode =
   | typing(Text)     // what has been typed into the selected cell, and isn't in the plan yet
   | reviewing(Plan)  // a ballast proposal, which is shown in place of the plan
   | reading_help
+  | confirming_quit
 
 pub type App {
   pub readonly sheet: Sheet,
@@ -190,8 +191,18 @@ pub fn App.undo(edit self) {
 
 pub fn App.show_help(edit self) { @mode = :reading_help }
 
-// Drops an entry or a proposal, or closes the help.
-pub fn App.cancel(edit self) { @mode = :browsing }
+pub fn App.ask_to_quit(edit self) {
+  claim identical(self, App { ..old self, mode: :confirming_quit })
+
+  @mode = :confirming_quit
+}
+
+// Drops an entry or a proposal, or goes back from the help or the question about quitting.
+pub fn App.cancel(edit self) {
+  claim identical(self, App { ..old self, mode: :browsing })
+
+  @mode = :browsing
+}
 
 // A space doesn't begin an entry, since there would be nothing to see.
 pub fn App.type_text(edit self, text: Str) {

@@ -100,7 +100,14 @@ fn while_reading_help(edit app: App) {
   }
 }
 
-pub fn handle_quit() {
+fn while_confirming_quit(edit app: App) {
+  if is_letter_pressed('y', 'υ', "quit") { ui.quit() }
+  if is_letter_pressed('n', 'ν', "go back") or ui.is_pressed(:escape, help: "go back") {
+    app.cancel()
+  }
+}
+
+pub fn quit_without_asking() {
   if is_letter_pressed('q', ';', "quit") { ui.quit() }
 }
 
@@ -114,7 +121,7 @@ fn while_browsing(edit app: App) {
   if is_letter_pressed('n', 'ν', "next plan") { app.next_exercise() }
   if is_letter_pressed('u', 'θ', "undo") { app.undo() }
   if ui.is_pressed(:char('?'), help: "help") { app.show_help() }
-  handle_quit()
+  if is_letter_pressed('q', ';', "quit") { app.ask_to_quit() }
   type_the_rest(edit app)
 }
 
@@ -138,17 +145,29 @@ pub fn handle(edit app: App) {
   // No one key both asks for a proposal and accepts it.
   claim if old app.mode is not :reviewing(_) { App.accept_proposal never called }
 
+  // It quits only once it has asked, and then exactly when the answer is y.
+  spec is_asking = old app.mode is :confirming_quit
+  claim (ui.quit called)
+    == (is_asking
+      and (ui.is_pressed(:char('y')) returned true or ui.is_pressed(:char('υ')) returned true))
+
+  // No answer changes the plan or the selection, unless it's Esc and then a [ for the table.
+  claim if is_asking and not (ui.is_pressed(:char('['), :alt) returned true) {
+    app.sheet == old app.sheet
+  }
+
   ui.intercept_keys(_ => {
     app.clear_notice()
     false
   })
 
   if take_escape_pair(edit app) { return }
-  if app.mode is not :reading_help { move_around(edit app) }
+  if app.mode is not :reading_help | :confirming_quit { move_around(edit app) }
   match app.mode {
     :browsing => while_browsing(edit app)
     :typing(_) => while_typing(edit app)
     :reviewing(_) => while_reviewing(edit app)
     :reading_help => while_reading_help(edit app)
+    :confirming_quit => while_confirming_quit(edit app)
   }
 }

@@ -359,6 +359,31 @@ test "the mouse, Delete and Ctrl with a letter leave a proposal or an entry alon
   }
 }
 
+test "only y, n and Esc answer the question" (strokes: List<Stroke>, actions: Actions) {
+  var app = App.new().after(["4000\r\x1b[B\x1b[C"]), session = ui.Session.new((80, 24))
+  before = app
+  _ = screen_after(edit session, edit app, each("q", ";"))
+
+  typed = strokes.map(stroke => match stroke {
+    :digit(digit) => "{digit}"
+    :key(char) => "{char}"
+    :paste(digit) => "\x1b[200~{digit}y\x1b[201~"
+    :paste_other(char) => "\x1b[200~{char}\x1b[201~"
+  })
+
+  // The last few are Backspace, F1, Shift-Down and Insert.
+  others: List<Text> = ["\r", "q", ";", "Y", "\t", "\x7f", "\x1bOP", "\x1b[b", "\x1b[2~"]
+  for keys in typed.first_items(10) + actions.map(keys_for) + others {
+    if keys is "y" | "υ" | "n" | "ν" or keys.ends_with("\x1b") { continue }
+    expect screen_after(edit session, edit app, keys).contains("Quit? Nothing is saved.")
+    expect not session.has_quit()
+  }
+
+  _ = screen_after(edit session, edit app, each("n", "ν", "\x1b"))
+  expect not session.has_quit() and app.mode is :browsing and app.sheet == before.sheet
+  expect app.after(["u"]).sheet == App.new().sheet
+}
+
 type Narrow = Int where 1 <= it <= 79
 type Short = Int where 1 <= it <= 23
 type SmallWindow = narrow(Narrow) | short(Short)
@@ -367,8 +392,8 @@ test "while the window is too small, nothing that's pressed changes anything" (
   window: SmallWindow,
   actions: Actions,
 ) {
-  // Browsing, typing, reviewing and reading the help.
-  opening = each("", "12", "nn6000\rb", "?")
+  // Browsing, typing, reviewing, reading the help and being asked about quitting.
+  opening = each("", "12", "nn6000\rb", "?", "q")
   var app = App.new(), session = ui.Session.new((80, 24))
   _ = screen_after(edit session, edit app, opening)
   expect opening.is_empty() or app.mode is not :browsing

@@ -10,17 +10,17 @@ with Env = FakeEnv.new(),
   Stdout, Console = FakeStdout.new(),
   Terminal = FakeTerminal.new()
 
-test "q quits, and the terminal is put back" {
-  // If the q were lost, the program would rightly keep running.
+test "q and y quit, and the terminal is put back" {
+  // If a key were lost, the program would rightly keep running.
   run_as_written()
-  Stdin.after(2s, "q")
+  Stdin.after(2s, each("qy", ";υ"))
   expect main() == 0 and Terminal.mode is :normal
-  expect Stdout.out.contains("Cargo")
+  expect Stdout.out.contains("Cargo") and Stdout.out.ends_with("\nFAILS at stages 1, 2, 3, 4\n")
 }
 
 test "the accepted plan is printed at the end, and a proposal isn't" {
   run_as_written()
-  (typed, verdict) = each(("nb\rq", "PASSES"), ("nb\x03", "FAILS at stage 2"))
+  (typed, verdict) = each(("nb\rqy", "PASSES"), ("nb\x03", "FAILS at stage 2"))
   Stdin.after(1s, typed)
   _ = main()
   expect Stdout.out.contains("\nStart       0     0     0     0     0  2500  4000  2500  9000")
@@ -30,19 +30,20 @@ test "the accepted plan is printed at the end, and a proposal isn't" {
 // Keys that are pressed during a search for ballast reach the program together.
 test "Esc drops a proposal or an entry, even when the next key is right behind it" {
   run_as_written()
-  (typed, printed) = each(("b\x1bnb\rq", "\nPASSES\n"), ("12\x1b34\rq", "\n   1  6   +34 "))
+  (typed, printed) = each(("b\x1bnb\rqy", "\nPASSES\n"), ("12\x1b34\rqy", "\n   1  6   +34 "))
   Stdin.after(1s, typed)
   expect main() == 0 and Stdout.out.contains(printed)
 }
 
 test "Ctrl-C isn't a success" {
   run_as_written()
-  Stdin.after(1s, "\x03")
+  Stdin.after(1s, each("\x03", "q\x03"))
   expect main() == 130
 }
 
 test "the terminal is put back after SIGTERM" {
   run_as_written()  // If the signal were lost, the program would rightly keep running.
+  Stdin.after(500ms, each("", "q"))
   Signals.after(1s, :term)
   _ = main()
   expect Terminal.mode is :normal and Signals.exit_signal == :term

@@ -7,13 +7,12 @@ import ./ship { Compartment }
 import ./words
 
 const alarm = Style { color: :red, bold: true }
+const attention = Style { color: :yellow, bold: true }
 
 pub fn runs(app: App, conditions: [Condition]) -> List<Run> {
   proved require conditions == limits.conditions(app.shown_sheet().plan)
 
-  if not app.notice.is_empty() {
-    return [Run { text: app.notice, style: Style { color: :yellow, bold: true } }]
-  }
+  if not app.notice.is_empty() { return [Run { text: app.notice, style: attention }] }
 
   match app.mode {
     :browsing | :reading_help => row_summary(app.sheet, conditions[app.sheet.row])
@@ -21,6 +20,7 @@ pub fn runs(app: App, conditions: [Condition]) -> List<Run> {
       Run { text: "{entry}_  ", style: Style { bold: true } },
       Run { text: entry_hint(app.sheet, conditions) },
     ]
+    :confirming_quit => [Run { text: "Quit? Nothing is saved.", style: attention }]
     :reviewing(proposal) => proposal_summary(app.sheet, proposal, limits.flagged_rows(conditions))
   }
 }

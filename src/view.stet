@@ -19,7 +19,7 @@ pub fn show(edit app: App) {
   ui.with_size((columns, rows) => {
     // The trainee couldn't see what any other key did.
     if columns < min_columns or rows < min_rows {
-      keys.handle_quit()
+      keys.quit_without_asking()
       return ui.text(
         "Please make the window at least {min_columns} by {min_rows}, or press q to quit."
       )

@@ -223,6 +223,26 @@ test "the help fits the smallest window, and leaves the plan alone" {
   expect screen_after("?x5{down}{escape}") == screen_after("")
 }
 
+test "q asks before it quits, and names the keys that answer" {
+  screen = screen_after(each("q", ";", "q200\rq"))
+  expect screen.ends_with("Quit? Nothing is saved. y quit n go back escape go back")
+}
+
+test "going back from the question keeps the plan, the selected cell and undo" {
+  frame = frame_after("q200\rq{escape}")
+  expect frame.runs() == frame_after("").runs() and ui.highlighted_text(frame).contains("·")
+
+  keys = "4000\r{each(";n", ";ν", "q\x1b")}"
+  expect screen_after(keys).contains("Filled from the bow")
+  expect screen_after(keys).contains("1 6 +4000 ·")
+  expect frame_after("{keys}u").runs() == frame_after("").runs()
+}
+
+test "q doesn't ask in an entry, under a proposal or on the help page" {
+  expect screen_after("1q").contains("1q_") and screen_after("?q") == screen_after("")
+  expect screen_after("xxbq") == screen_after("xxb") and screen_after("xxb").contains("Proposal")
+}
+
 test "the letters work on a Greek keyboard" {
   expect screen_after("νβ\rααχθ") == screen_after("nb\raaxu")
 }
