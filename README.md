@@ -47,7 +47,7 @@ steps, so ballast may still be enough when it suggests changing the grain or the
 
 | Key | What it does |
 |-|-|
-| arrows, Tab, Home, End, Page Up, Page Down | Choose a cell. The pictures show its stage. |
+| arrows, Tab, Home, End, Page Up, Page Down | Choose a cell. The pictures show its stage, and every reason why it fails is under the table. |
 | a number, then Enter | Set the tons added (or with `-`, removed), the hours, or the starting load |
 | Delete | Clear the cell |
 | `a`, `x` | Add a stage below, or remove this one |
@@ -110,6 +110,8 @@ finishes, and not that the program can't crash.
   no key but `q`.
 - That `q` brings up the question about quitting, and that only `y`, `n` and Esc answer it.
   Ctrl-C, signals and `q` in a window that's too small end the program without asking.
+- That every reason why the selected stage fails can be read in full, from 80 by 24 up. An entry, a
+  proposal or a message takes the reasons' place while it's there.
 - That an Esc is noticed when other keys come right behind it.
 - Everything else that's drawn or printed: the pictures, the rounding of depths and percentages, the
   marks, the stages that a verdict names, and the sentences under the table.

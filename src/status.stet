@@ -1,4 +1,4 @@
-// The two lines under the table.
+// The sentences under the table.
 import extra/tui { Run, Style }
 import ./app { App, Sheet, compartment_in }
 import ./limits { Condition, pump_limit }

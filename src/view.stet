@@ -15,6 +15,10 @@ const min_columns = 80
 const min_rows = 24
 const max_columns = 116
 
+// The most that the smallest window can spare, if the table is to keep its selected row. That's
+// enough for a stage with every problem at once.
+const max_status_rows = 7
+
 pub fn show(edit app: App) {
   ui.with_size((columns, rows) => {
     // The trainee couldn't see what any other key did.
@@ -26,8 +30,9 @@ pub fn show(edit app: App) {
     }
 
     keys.handle(edit app)
-    ui.column(width: :fixed(min(columns, max_columns)), height: :fill, () => {
-      if app.mode is :reading_help { help.show() } else { main_screen(app, rows) }
+    width = min(columns, max_columns)
+    ui.column(width: :fixed(width), height: :fill, () => {
+      if app.mode is :reading_help { help.show() } else { main_screen(app, width, rows) }
       ui.key_help()
     })
   })
@@ -49,7 +54,7 @@ pub fn printout(take app: App) -> Text {
   "{frame.text().trim_end()}\n{words.verdict(limits.flagged_rows(conditions))}"
 }
 
-fn main_screen(app: App, rows: Size) {
+fn main_screen(app: App, columns: Size, rows: Size) {
   // The title's verdict is on the plan in the table.
   claim before loading_table.draw(_, drawn, _) { drawn.shown_sheet() == app.shown_sheet() }
   claim before title_line(_, flagged) {
@@ -61,7 +66,11 @@ fn main_screen(app: App, rows: Size) {
   title_line(app, limits.flagged_rows(conditions))
   ship_pictures(conditions[sheet.row], rows)
   ui.canvas((edit frame) => loading_table.draw(edit frame, app, conditions))
-  ui.column(height: :fixed(2), () => ui.styled_text(status.runs(app, conditions)))
+
+  // The table gives up a row for each line that the sentences need beyond two.
+  sentences = status.runs(app, conditions)
+  status_rows = tui.wrap(sentences, columns).size.clamp(2, max_status_rows)
+  ui.column(height: :fixed(status_rows), () => ui.styled_text(sentences))
 }
 
 // In a taller window, the pictures and the table share the extra rows.

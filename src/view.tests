@@ -1,5 +1,6 @@
 // A Session runs the view with no terminal.
 import ./app { Sheet }
+import ./plan { Hours, Move }
 
 const up = "\x1b[A"
 const down = "\x1b[B"
@@ -34,6 +35,80 @@ test "the selected stage's contents and problems are below the table" {
   expect screen.contains("hogs 78%") and screen.contains("at 70 m")
   expect screen.contains("After 2 0 0 0 6000 6000 1500 2400 1500")
   expect screen.contains("The stern is shallower than 3.50 m. The bow is deeper than 8.00 m.")
+}
+
+test "all five problems of a stage can be read" {
+  expect screen_after("{down}{left}1\r").contains(
+    "The stern is shallower than 3.50 m. The bow is deeper than 8.00 m. "
+      + "Aft tank's pump moves only 300 t in 1 h. Mid tank's pump moves only 400 t in 1 h. "
+      + "Fore tank's pump moves only 300 t in 1 h. b ballast"
+  )
+}
+
+test "all eleven problems of a stage can be read, and the plan is as entered" {
+  screen = screen_after("nn{left}1{"{right}9999".repeat(8)}\r")
+  for hold in 1..=5 { expect screen.contains("Hold {hold} is 3999 t over full.") }
+  for (tank, tons) in [("Aft", 300), ("Mid", 400), ("Fore", 300)] {
+    expect screen.contains("{tank} tank is 9999 t over full.")
+    expect screen.contains("{tank} tank's pump moves only {tons} t in 1 h.")
+  }
+
+  expect screen.contains("Start 0 0 0 0 0 2500 4000 2500 9000")
+  expect screen.contains("1 1 {"+9999!".repeat(8)}88992")
+}
+
+test "sentences that fit take two lines, and leave the table all of its rows" {
+  lines = frame_after(each("", "\x1b[A", "\x1b[B", "5", "q")).text().lines()
+  expect lines[19].starts_with("   5  6") and lines[20].starts_with("A") and lines.size == 24
+}
+
+test "a long entry leaves room for its hint, and never pushes out its own row" {
+  expect screen_after("{right.repeat(6)}{"1".repeat(70)}").contains("up to 2400 t in 6 h.")
+  expect screen_after("\x1b[200~{"1\n".repeat(500)}\x1b[201~").contains("1 6 ##### · · · +6000")
+}
+
+// Enters the same stage `count` times, and checks the screen with the last one selected.
+fn expect_every_reason_shown(hours: Hours, moves: [Move; 8], count: Size, size: (Int, Int)) {
+  var app = App.new().after(["nnx"]), session = ui.Session.new(size)
+  for _ in 0..count {
+    app.add_stage()
+    app.move_selection(0, -8)
+    for number in [Int(hours)] + moves.map(tons => Int(tons)) {
+      app.type_text("{number}")
+      app.move_selection(0, 1)
+    }
+  }
+
+  entered = app.sheet
+  frame = session.render((edit provider) => with ui.View = edit provider { show(edit app) })
+  screen = frame.text().words().list().join(" ")
+  condition = limits.conditions(entered.plan)[count]
+  for found in condition.problems {
+    expect screen.contains(words.problem(found, entered.plan, count, condition))
+  }
+
+  expect frame.text().lines().any(line => line.starts_with("{count}".pad_start(4) + " "))
+  expect screen.ends_with("? help q quit") and app.sheet == entered
+}
+
+type FewStages = Int where 1 <= it <= 8
+
+test "every reason why a stage fails is on the screen, with the stage's own row" (
+  hours: Hours,
+  moves: [Move; 8],
+  count: FewStages,
+  extra_columns: u8,
+  extra_rows: u8,
+) {
+  size = each((80, 24), (80 + extra_columns % 60, 24 + extra_rows % 30))
+  expect_every_reason_shown(hours, moves, count, size)
+}
+
+test "the longest reasons fit the smallest window" {
+  expect_every_reason_shown(24, [each(9999, -9999); 8], 101, (80, 24))
+
+  // The ship is afloat here, so it breaks the limits on depth and bending too.
+  expect_every_reason_shown(1, [0, 0, 0, 6000, 6000, -2500, -4000, -400], 1, (80, 24))
 }
 
 test "the selection stops at the table's edges" {
