@@ -59,8 +59,10 @@ fn may_hide_escape(event: Event) -> Bool {
 fn cancel_on_escape(edit app: App, help: Str) {
   if ui.is_pressed(:escape, help: help) { app.cancel() }
   ui.on_event(event => {
-    if may_hide_escape(event) { app.cancel() }
-    may_hide_escape(event)
+    if not may_hide_escape(event) { return false }
+    app.clear_notice()  // Not all of these are keys, which would have cleared it already.
+    app.cancel()
+    true
   })
 }
 

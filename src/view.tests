@@ -265,6 +265,9 @@ test "Esc declines a proposal when [ or O, and then Enter, are right behind it" 
 
 test "Esc drops an entry when [ or O is right behind it" {
   expect screen_after("12{escape}{each("[", "[b", "Ob", "]1")}\r") == screen_after("")
+
+  // The reason that the entry was refused goes with it.
+  expect screen_after("2,5\r{escape}[x") == screen_after("")
 }
 
 test "the arrows move under a proposal, with no pause between the keys" {
