@@ -1,9 +1,9 @@
 # Notes
 
 ## Open questions about the spec
-- **Should a mouse report count as Esc?** Esc, `[`, `M` and three more
-  characters, all at once, are what an old terminal sends for a click. They do nothing, like any
-  click, so that Esc is lost. Counting clicks as Esc would drop a proposal at a touch of the wheel.
+- **Should a mouse report count as Esc?** Esc, `[`, `M` and three more characters, all at once, are
+  what an old terminal sends for a click. They do nothing, like any click, so that Esc is lost and
+  Enter still accepts. Counting clicks as Esc would drop a proposal at a touch of the wheel.
 
 ## Rules that must always hold
 1. The tons aboard after any stage equal the starting load, plus everything added, less everything
