@@ -1,9 +1,7 @@
 # Notes
 
 ## Open questions about the spec
-- **Should a mouse report count as Esc?** Esc, `[`, `M` and three more characters, all at once, are
-  what an old terminal sends for a click. They do nothing, like any click, so that Esc is lost and
-  Enter still accepts. Counting clicks as Esc would drop a proposal at a touch of the wheel.
+None.
 
 ## Rules that must always hold
 1. The tons aboard after any stage equal the starting load, plus everything added, less everything
@@ -16,10 +14,24 @@
 6. No single slip of a finger in the table ends the program, and going back from the question about
    quitting loses nothing.
 7. Reading why a stage fails never changes the plan.
+8. A plan never passes if a stage works several holds or outruns the loader.
+9. READY TO SAIL shows exactly when the plan passes, loads exactly its cargo, ends with empty tanks
+   and keeps to its time.
+10. When `t` sets the hours, it changes nothing else, the loader and pumps keep up, and no stage
+    could be shorter.
 
 ## Other rules
 - There's one fixed ship, in src/ship.stet. Trim is shown, but has no limit of its own.
-- The trainee enters each stage's hours. The grain loader has no rate.
+- The loader works one hold in a stage, at 2000 t an hour, in or out. It needs an extra hour when the
+  stage just before moved grain, but none in this hold. The pumps run through that hour.
+- A stage that works several holds or outruns the loader is kept as entered, and fails. Its grain
+  entries are flagged, but not its empty cells. With several holds, the loader's hours aren't judged.
+- Each practice plan has a job: a cargo and a time allowed. Cargo is the grain at the end less the
+  grain at the start, so it may be negative. The job doesn't affect PASSES or FAILS.
+- The job's line is under the title, and describes the proposal while there is one. The printout has
+  it just above the verdict.
+- `t` goes by the entries as they stand, even those that don't fit. While any stage works several
+  holds, it changes nothing and names the first.
 - The peak bending is rounded up, by less than 0.1 t·m, so doubt at the limit fails the stage.
 - A stage is judged as it stands at its end.
 - A limit may be reached exactly, apart from that rounding of the bending. A depth that breaks a
@@ -37,16 +49,19 @@
 - A proposal first cuts the trainee's ballast to what the pumps and tanks allow. It then tries tank
   levels that are empty, full or whole steps of 100 t from those, and does the same with steps from
   the starting levels. It prefers the fewest failed stages, then the least excess over the limits,
-  and then the fewest tons changed. So it may leave a stage right at a limit.
+  then, if the cargo is exact, the least ballast left at the end, and then the fewest tons changed.
+  So it may leave a stage right at a limit.
+- A proposal ranks as if the loader kept up. Whatever else `b` answers, it names the stages that the
+  loader fails, and says that ballast can't mend that.
 - A stage's excess is in thousandths of each limit that it breaks, rounded up and added together.
   For that ranking alone, bending that's over the limit is measured at whole meters.
-- A plan that passes is left as it is.
+- A plan that passes is left as it is, unless its cargo is exact and a proposal leaves less ballast.
 - There's no proposal while the grain itself doesn't fit.
 - `[` and `]` swap only the grain of two stages. Ballast and hours stay where they are.
 - The sentences under the table get two lines, or as many more as they need, which the table gives
   up. Only an entry that's hundreds of characters long, or has many lines, ends in `…`.
 - In the table, `q` and `;` (the Greek keyboard's `q`) ask before quitting. `y` quits, Esc or `n` goes
   back, and any other key or paste does nothing. Ctrl-C and signals don't ask.
-- Alt with a key counts as Esc and then that key.
+- Alt with a key counts as Esc and then that key. A mouse report does nothing.
 - While the window is too small for the table, the keys do nothing but quit, and `q` doesn't ask.
 - The letter keys also work while the keyboard is switched to Greek.
