@@ -2,7 +2,12 @@ import ./plan { Hours, Move }
 import ./practice { exercises }
 import ./hull
 
-fn flagged(checked: Plan) -> List<Size> { limits.flagged_rows(limits.conditions(checked)) }
+// The rows that would fail even if the loader kept up, which is how proposals are ranked.
+fn flagged(checked: Plan) -> List<Size> {
+  var rows = limits.conditions(checked)
+  for edit row in rows { row.problems.retain(found => not found.is_with_loader()) }
+  limits.flagged_rows(rows)
+}
 
 test "a better order of holds is rescued, and filling from the bow can't be" {
   expect flagged(exercises[1].plan) == [2] and flagged(propose(exercises[1].plan)) == []

@@ -1,5 +1,6 @@
 // The limits, and whether each stage of a plan meets them.
 import ./hull { Depths, depth_units_per_cm, moment_units_per_ton_meter }
+import ./loader { loader_keeps_up }
 import ./plan { Hours, Plan, Stage }
 import ./profile { Peak, Profile, peak_rounding }
 import ./ship { Compartment, Contents, Load, compartment_count }
@@ -24,9 +25,13 @@ pub fn End.depth(self, depths: Depths) -> Int {
 pub type Problem =
   | does_not_fit(Compartment)
   | outruns_pump(Compartment)
+  | works_several_holds
+  | outruns_loader(hours_needed: Int)
   | too_deep(End)
   | too_shallow(End)
   | bends_too_hard
+
+pub fn Problem.is_with_loader(self) -> Bool { self is :works_several_holds | :outruns_loader(_) }
 
 pub data Afloat { load: Load, depths: Depths, peak: Peak }
 
@@ -61,6 +66,12 @@ pub spec fn pumps_keep_up(stage: Stage) -> Bool {
   }
 }
 
+// The loader and the pumps can do this row's work in its hours. The start has no work.
+pub spec fn is_workable(plan: Plan, row: Int) -> Bool {
+  stage = plan.stages.get(row - 1) else return true
+  pumps_keep_up(stage) and loader_keeps_up(plan.stages.get(row - 2), stage)
+}
+
 // The most that a tank's pump moves in this time, in or out. It's none for a hold.
 pub fn pump_limit(place: Compartment, hours: Hours) -> Int? { (try place.pump_rate) * hours }
 
@@ -73,6 +84,13 @@ fn pump_problems(stage: Stage) -> List<Problem> {
         and stage.moves[Int(place)].abs() > limit
     )
     .map(place => Problem.outruns_pump(place))
+}
+
+fn loader_problems(previous: Stage?, stage: Stage) -> List<Problem> {
+  claim result.is_empty() == loader_keeps_up(previous, stage)
+
+  needed = loader.hours_needed(previous, stage) else return [:works_several_holds]
+  if needed > stage.hours { [:outruns_loader(needed)] } else { [] }
 }
 
 fn limit_problems(afloat: Afloat) -> List<Problem> {
@@ -135,7 +153,7 @@ pub fn conditions(plan: Plan) -> List<Condition> {
   claim every row, condition in result { condition.contents == plan.contents_by_row()[row] }
 
   claim every row, condition in result {
-    if row > 0 and not pumps_keep_up(plan.stages[row - 1]) {
+    if not is_workable(plan, row) {
       not condition.passes()
     } else if condition.passes() {
       is_safe(condition.contents)
@@ -147,7 +165,11 @@ pub fn conditions(plan: Plan) -> List<Condition> {
   var rows = List<Condition>()
   for row, contents in plan.contents_by_row() {
     var condition = condition_of(contents)
-    if row > 0 { condition.problems += pump_problems(plan.stages[row - 1]) }
+    if row > 0 {
+      stage = plan.stages[row - 1]
+      condition.problems += pump_problems(stage) + loader_problems(plan.stages.get(row - 2), stage)
+    }
+
     rows.push(condition)
   }
 
@@ -170,11 +192,16 @@ pub fn flagged_rows(rows: [Condition]) -> List<Size> {
 
 pub fn passes(plan: Plan) -> Bool {
   spec is_pumpable = every stage in plan.stages { pumps_keep_up(stage) }
+  spec is_loadable = every at, stage in plan.stages {
+    loader_keeps_up(plan.stages.get(at - 1), stage)
+  }
+
   claim if result {
-    is_pumpable and every contents in plan.contents_by_row() { is_safe(contents) }
+    is_pumpable and is_loadable and every contents in plan.contents_by_row() { is_safe(contents) }
   }
 
   claim if is_pumpable
+      and is_loadable
       and (every contents in plan.contents_by_row() { is_clearly_safe(contents) }) {
     result
   }
@@ -185,18 +212,16 @@ pub fn passes(plan: Plan) -> Bool {
 pub proof fn a_plan_passes_only_if_every_row_does(plan: Plan, row: Size) {
   require flagged_rows(conditions(plan)).is_empty(), row <= plan.stages.size
   claim is_safe(plan.contents_by_row()[row])
-  claim row == 0 or pumps_keep_up(plan.stages[row - 1])
+  claim is_workable(plan, row)
 }
 
 pub proof fn every_bad_row_is_flagged(plan: Plan, row: Size) {
   require row <= plan.stages.size
-  require not is_safe(plan.contents_by_row()[row])
-    or (row > 0 and not pumps_keep_up(plan.stages[row - 1]))
+  require not is_safe(plan.contents_by_row()[row]) or not is_workable(plan, row)
   claim flagged_rows(conditions(plan)).has(row)
 }
 
 pub proof fn no_good_row_is_flagged(plan: Plan, row: Size) {
   require flagged_rows(conditions(plan)).has(row)
-  claim not is_clearly_safe(plan.contents_by_row()[row])
-    or (row > 0 and not pumps_keep_up(plan.stages[row - 1]))
+  claim not is_clearly_safe(plan.contents_by_row()[row]) or not is_workable(plan, row)
 }

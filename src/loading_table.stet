@@ -2,6 +2,7 @@
 import extra/tui { Frame, Style }
 import ./app { App, Sheet, column_of, hours_column }
 import ./limits { Condition, End, Problem }
+import ./loader
 import ./plan { Plan }
 import ./ship { Compartment, compartment_count }
 import ./words
@@ -85,6 +86,9 @@ fn put_entries(edit frame: Frame, y: Int, sheet: Sheet, own: Plan, row: Size, pr
     text = entry_text(sheet.plan, row, place)
     mark: Mark = if text != entry_text(own, row, place) {
       :proposed
+    } else if problems.any(found => found.is_with_loader())
+        and loader.works(sheet.plan.stages[row - 1], place) {
+      :flagged
     } else {
       flag_if(problems.has(:does_not_fit(place)) or problems.has(:outruns_pump(place)))
     }

@@ -30,7 +30,7 @@ test "the accepted plan is printed at the end, and a proposal isn't" {
 // Keys that are pressed during a search for ballast reach the program together.
 test "Esc drops a proposal or an entry, even when the next key is right behind it" {
   run_as_written()
-  (typed, printed) = each(("b\x1bnb\rqy", "\nPASSES\n"), ("12\x1b34\rqy", "\n   1  6   +34 "))
+  (typed, printed) = each(("b\x1bnb\rqy", "\nPASSES\n"), ("12\x1b34\rqy", "\n   1  6   +34!"))
   Stdin.after(1s, typed)
   expect main() == 0 and Stdout.out.contains(printed)
 }

@@ -37,15 +37,15 @@ test "the selected stage's contents and problems are below the table" {
   expect screen.contains("The stern is shallower than 3.50 m. The bow is deeper than 8.00 m.")
 }
 
-test "all five problems of a stage can be read" {
+test "all six problems of a stage can be read" {
   expect screen_after("{down}{left}1\r").contains(
     "The stern is shallower than 3.50 m. The bow is deeper than 8.00 m. "
       + "Aft tank's pump moves only 300 t in 1 h. Mid tank's pump moves only 400 t in 1 h. "
-      + "Fore tank's pump moves only 300 t in 1 h. b ballast"
+      + "Fore tank's pump moves only 300 t in 1 h. The loader needs 4 h for this stage. b ballast"
   )
 }
 
-test "all eleven problems of a stage can be read, and the plan is as entered" {
+test "all twelve problems of a stage can be read, and the plan is as entered" {
   screen = screen_after("nn{left}1{"{right}9999".repeat(8)}\r")
   for hold in 1..=5 { expect screen.contains("Hold {hold} is 3999 t over full.") }
   for (tank, tons) in [("Aft", 300), ("Mid", 400), ("Fore", 300)] {
@@ -53,6 +53,7 @@ test "all eleven problems of a stage can be read, and the plan is as entered" {
     expect screen.contains("{tank} tank's pump moves only {tons} t in 1 h.")
   }
 
+  expect screen.contains("The loader works one hold at a time.")
   expect screen.contains("Start 0 0 0 0 0 2500 4000 2500 9000")
   expect screen.contains("1 1 {"+9999!".repeat(8)}88992")
 }
@@ -131,19 +132,19 @@ test "a small window doesn't accept a proposal that it can't show, but q still q
 
 test "Enter sets a cell, and every later stage follows" {
   screen = screen_after("1000\r{end}")
-  expect screen.contains("1 6 +1000 · · · +6000 -500 -800 -500 14200")
+  expect screen.contains("1 6 +1000! · · · +6000! -500 -800 -500 14200")
   expect screen.contains("Hold 5 is 1000 t over full.") and screen.contains("31000 ? ? ?")
 }
 
 test "moving sets a cell too, and Escape leaves it as it was" {
-  expect screen_after("12{right}-34{down}").contains("1 6 +12 -34! ·")
+  expect screen_after("12{right}-34{down}").contains("1 6 +12! -34! ·")
   expect screen_after("12{escape}") == screen_after("")
-  expect screen_after("123{backspace}\r").contains("1 6 +12 ·")
+  expect screen_after("123{backspace}\r").contains("1 6 +12! ·")
   expect screen_after("λ{backspace}") == screen_after("") and screen_after(" ") == screen_after("")
 }
 
 test "the hours and the starting load can be changed" {
-  expect screen_after("{left}1\r").contains("1 1 · · · · +6000 -500! -800! -500!")
+  expect screen_after("{left}1\r").contains("1 1 · · · · +6000! -500! -800! -500!")
   expect screen_after("{up}250\r").contains("Start 250 0 0 0 0 2500 4000 2500 9250")
 }
 
@@ -312,7 +313,7 @@ test "going back from the question keeps the plan, the selected cell and undo" {
 
   keys = "4000\r{each(";n", ";ν", "q\x1b")}"
   expect screen_after(keys).contains("Filled from the bow")
-  expect screen_after(keys).contains("1 6 +4000 ·")
+  expect screen_after(keys).contains("1 6 +4000! ·")
   expect frame_after("{keys}u").runs() == frame_after("").runs()
 }
 
@@ -355,4 +356,43 @@ test "whatever keys are pressed, the selected row shows the tons entered" (
     expect cells.words().list().reversed().get(3)
       == if total.size < (min(frame.columns, 116) - 8) / 12 { total } else { "#####" }
   }
+}
+
+// The keys that replace a plan's only stage with these, each given as its hours and its tons.
+fn entering(stages: [[Int; 9]]) -> Text {
+  rows = stages.map(stage => "a{left.repeat(8)}{stage.map(number => "{number}").join(right)}\r")
+  "x{rows.join("")}"
+}
+
+fn all_holds_at_once() -> Text {
+  "nn" + entering([[99, 6000, 6000, 6000, 6000, 6000, -2500, -4000, -2500]])
+}
+
+fn five_short_stages() -> Text {
+  "nn" + entering([
+    [1, 0, 0, 2000, 0, 0, 0, 0, 0],
+    [1, 0, 0, 2001, 0, 0, 0, 0, 0],
+    [1, 0, 1, 0, 0, 0, 0, 0, 0],
+    [1, 0, 0, 0, 0, 0, 0, -401, 0],
+    [1, 0, 0, -2000, 0, 0, 0, 0, 0],
+  ])
+}
+
+test "a stage that works several holds fails, and still shows its depths and bending" {
+  screen = screen_after(all_holds_at_once())
+  expect screen.contains("FAILS at stage 1 ")
+  expect screen.contains("1 99 {"+6000!".repeat(5)}-2500 -4000 -2500 30000 7.92 7.61 73% ")
+  expect screen.contains("by the stern. The loader works one hold at a time. b ballast")
+}
+
+test "a stage that outruns the loader fails, and says how long it needs" {
+  (row, reason) = each(
+    (2, "The loader needs 2 h for this stage."),
+    (3, "The loader needs 2 h for this stage."),
+    (4, "Mid tank's pump moves only 400 t in 1 h."),
+  )
+  screen = screen_after("{five_short_stages()}{home}{down.repeat(row)}")
+  expect screen.contains("FAILS at stages 2, 3, 4 ")
+    and screen.contains("stern. {reason} b ballast")
+  expect screen.contains("2 1 · · +2001! · · · · · ") and screen.contains("3 1 · +1! · · · · · · ")
 }

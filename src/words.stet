@@ -87,6 +87,8 @@ pub fn problem(found: Problem, plan: Plan, row: Size, condition: Condition) -> T
       limit = pump_limit(place, hours) else panic("only a tank has a pump")
       "{place.title}'s pump moves only {limit} t in {hours} h."
     }
+    :works_several_holds => "The loader works one hold at a time."
+    :outruns_loader(hours) => "The loader needs {hours} h for this stage."
     :too_deep(end) => "The {end.title} is deeper than {meters(max_depth_cm)} m."
     :too_shallow(end) => "The {end.title} is shallower than {meters(end.min_depth_cm)} m."
     :bends_too_hard => {

@@ -40,8 +40,13 @@ test "each problem has a sentence" {
     "Hold 5 is 100 t over full.",
     "Aft tank is 700 t below empty.",
     "Aft tank's pump moves only 600 t in 2 h.",
+    "The loader needs 4 h for this stage.",
   ]
-  expect problems_after([6000, 6000, 6000, 0, 0, 0, 0, 0])
-    == ["The stern is deeper than 8.00 m.", "The bow is shallower than 2.50 m."]
-  expect problems_after([6000, 0, 0, 0, 6000, 0, 0, 0]) == ["The hull hogs to 130% of its limit."]
+  expect problems_after([6000, 6000, 6000, 0, 0, 0, 0, 0]) == [
+    "The stern is deeper than 8.00 m.",
+    "The bow is shallower than 2.50 m.",
+    "The loader works one hold at a time.",
+  ]
+  expect problems_after([6000, 0, 0, 0, 6000, 0, 0, 0])
+    == ["The hull hogs to 130% of its limit.", "The loader works one hold at a time."]
 }
