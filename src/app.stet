@@ -1,5 +1,6 @@
 // The state of the interface, and what the trainee can do to it.
 import ./ballast
+import ./job { Job }
 import ./limits
 import ./plan { Hours, Move, Plan, Stage }
 import ./practice { exercises }
@@ -20,6 +21,8 @@ pub fn compartment_in(column: Column) -> Compartment? { Compartment.all.get(colu
 pub data Sheet { exercise: Size, plan: Plan, row: Size = 1, column: Column = 1 }
 
 fn Sheet.new(exercise: Size) -> Sheet { Sheet { exercise, plan: exercises[exercise].plan } }
+
+pub fn Sheet.job(self) -> Job { exercises[@exercise].job }
 
 // The figure in a cell. The start has no hours, which count as 0.
 spec fn figure(plan: Plan, row: Int, column: Int) -> Int {

@@ -107,7 +107,7 @@ fn Paper.apply(edit self, action: Action) {
     }
     :earlier => @swap_grain(@row - 1)
     :later => @swap_grain(@row + 1)
-    :next_plan => self = Paper.new((@exercise + 1) % 3)
+    :next_plan => self = Paper.new((@exercise + 1) % 4)
     :type_and_cancel(_) | :undo | :propose(_) => {}
   }
 }
@@ -151,6 +151,15 @@ fn expect_shown(paper: Paper, screen: Str, verdict: Str, selected: Int) {
 
   passes = limits.passes(paper.as_plan())
   expect verdict.contains("PASSES") == passes and verdict.contains("FAILS") != passes
+
+  (wanted, allowed) = if paper.exercise == 3 { (18_000, 11) } else { (30_000, 19) }
+  cargo = paper.rows[1..].sum(row => row[1..6].sum())
+  hours = paper.rows.sum(row => row[0])
+  is_ready = passes and cargo == wanted and aboard[6..] == [0, 0, 0] and hours <= allowed
+  expect screen.contains(
+    "\nCargo {cargo} of {wanted} t, ballast {aboard[6..].sum()} t, time {hours} of {allowed} h: "
+      + if is_ready { "READY TO SAIL\n" } else { "NOT READY\n" }
+  )
 }
 
 fn screen_after(edit session: ui.Session, edit app: App, keys: Str) -> Text {

@@ -15,7 +15,7 @@ test "the deeper end is drawn lower" {
 }
 
 test "the whole hull is in the picture, whichever compartments are full" {
-  rows = each(6..=11)
+  rows = each(5..=11)
   for full in 0..256 {
     var contents: ship.Contents = ship.no_load
     for at, place in Compartment.all { contents[at] = place.capacity * ((full >> at) & 1) }

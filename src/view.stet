@@ -1,8 +1,9 @@
 // What the screen shows.
 import extra/term_ui as ui
 import extra/tui { Frame, Style }
-import ./app { App }
+import ./app { App, Sheet }
 import ./help
+import ./job { Totals }
 import ./keys
 import ./limits { Condition }
 import ./loading_table
@@ -38,11 +39,18 @@ pub fn show(edit app: App) {
   })
 }
 
-// The whole table as plain text, with its verdict.
+// The whole table as plain text, with the line about its job and its verdict.
 pub fn printout(take app: App) -> Text {
-  // The table and the last line are both of the trainee's own plan, and never of a proposal.
+  // The table and the last two lines are all of the trainee's own plan, and never of a proposal.
   spec own = (old app).sheet.plan
   claim before loading_table.draw(_, drawn, _) { drawn.shown_sheet().plan == own }
+  claim before words.job_line(wanted, totals, is_ready) {
+    wanted == (old app).sheet.job()
+      and totals == Totals.new(own)
+      and is_ready
+        == (limits.passes(own) and wanted.is_done(own, own.contents_by_row()[own.stages.size]))
+  }
+
   claim result.ends_with(words.verdict(limits.flagged_rows(limits.conditions(own))))
 
   app.cancel()
@@ -51,7 +59,10 @@ pub fn printout(take app: App) -> Text {
   conditions = limits.conditions(app.sheet.plan)
   var frame = Frame.new((min_columns, loading_table.full_height(stage_count)))
   loading_table.draw(edit frame, app, conditions)
-  "{frame.text().trim_end()}\n{words.verdict(limits.flagged_rows(conditions))}"
+  wanted = app.sheet.job()
+  summary =
+    words.job_line(wanted, Totals.new(app.sheet.plan), wanted.is_ready(app.sheet.plan, conditions))
+  "{frame.text().trim_end()}\n{summary}\n{words.verdict(limits.flagged_rows(conditions))}"
 }
 
 fn main_screen(app: App, columns: Size, rows: Size) {
@@ -61,9 +72,20 @@ fn main_screen(app: App, columns: Size, rows: Size) {
     flagged.is_empty() == limits.passes(app.shown_sheet().plan)
   }
 
+  // So is the line about the job.
+  spec shown = app.shown_sheet().plan
+  claim before words.job_line(wanted, totals, is_ready) {
+    wanted == app.sheet.job()
+      and totals == Totals.new(shown)
+      and is_ready
+        == (limits.passes(shown)
+          and wanted.is_done(shown, shown.contents_by_row()[shown.stages.size]))
+  }
+
   sheet = app.shown_sheet()
   conditions = limits.conditions(sheet.plan)
   title_line(app, limits.flagged_rows(conditions))
+  job_line(sheet, conditions)
   ship_pictures(conditions[sheet.row], rows)
   ui.canvas((edit frame) => loading_table.draw(edit frame, app, conditions))
 
@@ -75,7 +97,7 @@ fn main_screen(app: App, columns: Size, rows: Size) {
 
 // In a taller window, the pictures and the table share the extra rows.
 fn ship_pictures(condition: Condition, rows: Size) {
-  side_rows = min(6 + (rows - min_rows) / 4, 11)
+  side_rows = min(5 + (rows - min_rows).ceil_div(4), 11)
   chart_rows = min(4 + (rows - min_rows) / 8 * 2, 8)
   afloat = condition.afloat
     else return ui.column(height: :fixed(side_rows + 1 + chart_rows), padding: (2, 4), () => {
@@ -110,4 +132,12 @@ fn title_line(app: App, flagged: [Size]) {
     ui.label(title, style: Style { bold: true }, width: :fill)
     ui.label(verdict, style: style, width: :fixed(verdict.size))
   })
+}
+
+fn job_line(sheet: Sheet, conditions: [Condition]) {
+  proved require conditions == limits.conditions(sheet.plan)
+
+  is_ready = sheet.job().is_ready(sheet.plan, conditions)
+  style = if is_ready { Style { color: :green, bold: true } } else { Style {} }
+  ui.label(words.job_line(sheet.job(), Totals.new(sheet.plan), is_ready), style: style)
 }

@@ -1,5 +1,4 @@
 // A Session runs the view with no terminal.
-import ./app { Sheet }
 import ./plan { Hours, Move }
 
 const up = "\x1b[A"
@@ -56,6 +55,7 @@ test "all twelve problems of a stage can be read, and the plan is as entered" {
   expect screen.contains("The loader works one hold at a time.")
   expect screen.contains("Start 0 0 0 0 0 2500 4000 2500 9000")
   expect screen.contains("1 1 {"+9999!".repeat(8)}88992")
+  expect screen.contains("Cargo 49995 of 30000 t, ballast 38997 t, time 1 of 19 h: NOT READY")
 }
 
 test "sentences that fit take two lines, and leave the table all of its rows" {
@@ -89,6 +89,7 @@ fn expect_every_reason_shown(hours: Hours, moves: [Move; 8], count: Size, size: 
   }
 
   expect frame.text().lines().any(line => line.starts_with("{count}".pad_start(4) + " "))
+  expect screen.contains(" of 19 h: NOT READY")
   expect screen.ends_with("? help q quit") and app.sheet == entered
 }
 
@@ -217,7 +218,8 @@ test "the brackets load a stage's grain earlier or later" {
 
 test "n goes round the practice plans, and can be undone" {
   expect screen_after("n").contains("Better order") and screen_after("nn").contains("Your own plan")
-  expect screen_after("nnn").contains("Filled from the bow")
+  expect screen_after("nnn").contains("Part cargo")
+  expect screen_after("nnnn").contains("Filled from the bow")
   expect screen_after("5\rnu") == screen_after("5\r")
 }
 
@@ -395,4 +397,30 @@ test "a stage that outruns the loader fails, and says how long it needs" {
   expect screen.contains("FAILS at stages 2, 3, 4 ")
     and screen.contains("stern. {reason} b ballast")
   expect screen.contains("2 1 · · +2001! · · · · · ") and screen.contains("3 1 · +1! · · · · · · ")
+}
+
+test "the line about the job is the same at every row, and stays through an entry or a question" {
+  screen = screen_after(home + down.repeat(each(0..=5)) + each("", "12", "q", "u"))
+  expect screen.contains("Cargo 30000 of 30000 t, ballast 0 t, time 30 of 19 h: NOT READY")
+}
+
+test "the smallest window opens with both pictures, the start and all five stages" {
+  screen = screen_after("")
+  for shown in [
+    "3.15 m!", "6.31 m", "ballast Aft", "hog limit", "sag limit", "Start 0", "After 1",
+  ] {
+    expect screen.contains(shown)
+  }
+
+  for total in [13_200, 17_400, 21_600, 25_800, 30_000] { expect screen.contains("-500 {total} ") }
+}
+
+test "grain that's aboard at the start isn't cargo" {
+  screen = screen_after("nn{up}{"6000{right}".repeat(5)}{"0{right}".repeat(3)}")
+  expect screen.contains("PASSES Cargo 0 of 30000 t, ballast 0 t, time 6 of 19 h: NOT READY")
+}
+
+test "the part cargo has its own job, which undo brings back" {
+  expect screen_after(each("nnn", "nnnnu"))
+    .contains("Part cargo PASSES Cargo 0 of 18000 t, ballast 9000 t, time 6 of 11 h: NOT READY")
 }

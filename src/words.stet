@@ -1,6 +1,7 @@
 // Figures and problems, as the trainee reads them. Numbers have no thousands separator, since a
 // Greek reader would take a comma for the decimal point.
 import ./hull { Depths, depth_units_per_cm, to_cm }
+import ./job { Job, Totals }
 import ./limits { Condition, End, Problem, max_bending, max_depth_cm, pump_limit }
 import ./plan { Plan }
 
@@ -57,6 +58,14 @@ pub fn verdict(flagged: [Size]) -> Text {
   claim if flagged.is_empty() { result == "PASSES" } else { result.starts_with("FAILS at ") }
 
   if flagged.is_empty() { "PASSES" } else { "FAILS at {row_list(flagged)}" }
+}
+
+pub fn job_line(wanted: Job, totals: Totals, is_ready: Bool) -> Text {
+  claim result.ends_with(if is_ready { "READY TO SAIL" } else { "NOT READY" })
+
+  "Cargo {totals.cargo} of {wanted.cargo} t, ballast {totals.ballast} t, "
+    + "time {totals.hours} of {wanted.hours} h: "
+    + if is_ready { "READY TO SAIL" } else { "NOT READY" }
 }
 
 // What to try for the rows that ballast didn't mend.
