@@ -2,10 +2,12 @@
 import ./ballast
 import ./job { Job }
 import ./limits
+import ./loader { works_several_holds }
 import ./plan { Hours, Move, Plan, Stage }
 import ./practice { exercises }
 import ./pumping { is_sound_ballast }
 import ./ship { Compartment, Contents, Load, compartment_count }
+import ./timing { has_shortest_hours }
 import ./words
 
 // The columns that take entries: a stage's hours, and then each compartment.
@@ -116,6 +118,14 @@ fn Sheet.move_grain(edit self, rows: Int) {
   @row = other
 }
 
+fn Sheet.set_shortest_hours(edit self) {
+  @plan = timing.with_shortest_hours(@plan) catch several {
+    fail Refusal {
+      message: "The hours can't be set while stage {several.row} works several holds.",
+    }
+  }
+}
+
 pub type Mode =
   | browsing
   | typing(Text)     // what has been typed into the selected cell, and isn't in the plan yet
@@ -150,6 +160,7 @@ pub type App {
     add_stage,
     remove_stage,
     move_grain,
+    set_shortest_hours,
     next_exercise,
     accept_proposal,
   ] { @sheet.plan == old @sheet.plan }
@@ -284,6 +295,20 @@ pub fn App.move_grain(edit self, rows: Int) {
   }
 
   _ = @change((edit sheet) => sheet.move_grain(rows))
+}
+
+pub fn App.set_shortest_hours(edit self) {
+  spec was = old @sheet
+  claim @sheet == Sheet { ..was, plan: @sheet.plan }
+  claim if @mode is :reviewing(_) or (any stage in was.plan.stages { works_several_holds(stage) }) {
+    @sheet == was
+  } else {
+    has_shortest_hours(@sheet.plan, was.plan)
+  }
+
+  claim if @sheet == was { @history == old @history }
+
+  _ = @change((edit sheet) => sheet.set_shortest_hours())
 }
 
 pub fn App.next_exercise(edit self) {

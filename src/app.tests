@@ -3,12 +3,13 @@ test "nothing changes the plan under a proposal, even if a key were given to it"
   app.add_stage()
   app.propose_ballast()
   (own, proposed) = (app.sheet.plan, app.shown_sheet().plan)
-  match each(0..6) {
+  match each(0..7) {
     0 => app.clear_cell()
     1 => app.add_stage()
     2 => app.remove_stage()
     3 => app.move_grain(-1)
     4 => app.next_exercise()
+    5 => app.set_shortest_hours()
     else => app.undo()
   }
 

@@ -116,6 +116,7 @@ pub fn quit_without_asking() {
 fn while_browsing(edit app: App) {
   if ui.is_pressed(:delete) or ui.is_pressed(:backspace) { app.clear_cell() }
   if is_letter_pressed('b', 'β', "ballast") { app.propose_ballast() }
+  if is_letter_pressed('t', 'τ', "hours") { app.set_shortest_hours() }
   if is_letter_pressed('a', 'α', "add stage") { app.add_stage() }
   if is_letter_pressed('x', 'χ', "remove") { app.remove_stage() }
   if ui.is_pressed(:char('[')) { app.move_grain(-1) }

@@ -54,6 +54,21 @@ fn Paper.swap_grain(edit self, other: Int) {
   @row = other
 }
 
+// Gives each stage one more hour at a time, until its work is done.
+fn Paper.count_hours(edit self) {
+  if @rows[1..].any(row => row[1..6].count(tons => tons != 0) > 1) { return }
+  for at in 1..@rows.size {
+    var hours = 1
+    loader_was_busy = at > 1 and @rows[at - 1][1..6] != [0, 0, 0, 0, 0]
+    for place, rate in [2000, 2000, 2000, 2000, 2000, 300, 400, 300] {
+      lost = if place < 5 and loader_was_busy and @rows[at - 1][place + 1] == 0 { 1 } else { 0 }
+      while rate * (hours - lost) < @rows[at][place + 1].abs() { hours += 1 }
+    }
+
+    @rows[at][0] = hours
+  }
+}
+
 type Typed = Int where -10_000 <= it <= 10_000
 type Steps = Int where -8 <= it <= 8
 
@@ -66,6 +81,7 @@ type Action =
   | remove
   | earlier
   | later
+  | shortest_hours
   | next_plan
   | undo
   | propose(accepts: Bool)
@@ -83,6 +99,7 @@ fn keys_for(action: Action) -> Text {
     :remove => "x"
     :earlier => "["
     :later => "]"
+    :shortest_hours => "t"
     :next_plan => "n"
     :undo => "u"
     :propose(_) => "b"
@@ -107,6 +124,7 @@ fn Paper.apply(edit self, action: Action) {
     }
     :earlier => @swap_grain(@row - 1)
     :later => @swap_grain(@row + 1)
+    :shortest_hours => @count_hours()
     :next_plan => self = Paper.new((@exercise + 1) % 4)
     :type_and_cancel(_) | :undo | :propose(_) => {}
   }
@@ -199,7 +217,7 @@ fn play(actions: [Action]) {
 
       // The keys that edit are pressed too, and have to do nothing.
       answer = if accepts { "\r" } else { "\x1b" }
-      screen = screen_after(edit session, edit app, "7ax[]nu\x1b[3~{answer}")
+      screen = screen_after(edit session, edit app, "7ax[]tnu\x1b[3~{answer}")
       if accepts { paper = proposed }
     }
 
@@ -236,6 +254,8 @@ test "they match through every kind of edit, and back" {
     :enter(-437),
     :propose(false),
     :propose(true),
+    :shortest_hours,
+    :shortest_hours,
     :add,
     :go(0, -6),
     :enter(-1),
@@ -259,7 +279,7 @@ type Printable = Char where not it.is_unsafe_to_print()
 type Stroke = digit(Digit) | key(Printable) | paste(Digit) | paste_other(Printable)
 
 // The keys that do something else when no entry has been begun, in both alphabets.
-const commands = "baxnuq[]?βαχνθ;"
+const commands = "btaxnuq[]?βταχνθ;"
 
 test "a cell is set only to the number that all of the typing spells" (strokes: List<Stroke>) {
   var keys = "", typed = ""

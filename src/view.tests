@@ -424,3 +424,28 @@ test "the part cargo has its own job, which undo brings back" {
   expect screen_after(each("nnn", "nnnnu"))
     .contains("Part cargo PASSES Cargo 0 of 18000 t, ballast 9000 t, time 6 of 11 h: NOT READY")
 }
+
+fn hours_after(typed: Str) -> List<Hours> {
+  App.new().after([typed]).sheet.plan.stages.map(stage => stage.hours)
+}
+
+test "t sets the shortest hours, and one u undoes it however often it was pressed" {
+  expect hours_after(each("t", "τ")) == [3, 4, 4, 4, 4]
+  expect screen_after("t").contains(
+    "FAILS at stages 1, 2, 3, 4 Cargo 30000 of 30000 t, ballast 0 t, time 19 of 19 h: NOT READY"
+  )
+  expect hours_after("tτu") == [6, 6, 6, 6, 6] and screen_after("tτu") == screen_after("")
+}
+
+test "t lengthens the stages that are too short" {
+  expect hours_after("{five_short_stages()}t") == [1, 2, 2, 2, 1]
+  expect screen_after("{five_short_stages()}t")
+    .contains("PASSES Cargo 2002 of 30000 t, ballast 8599 t, time 8 of 19 h: NOT READY")
+  expect screen_after("{five_short_stages()}tb").contains("The plan passes as it is.")
+}
+
+test "t changes nothing while a stage works several holds" {
+  expect hours_after("{all_holds_at_once()}t") == [99]
+  expect screen_after("{all_holds_at_once()}t").contains("while stage 1 works several holds.")
+  expect hours_after("{down}1\rt") == [6, 6, 6, 6, 6]
+}
