@@ -143,7 +143,7 @@ pub type App {
 }
   // What's under review is the proposal for the plan as it now stands.
   claim if @mode is :reviewing(proposal) {
-    ballast.propose(@sheet.plan) returns made and proposal == made
+    ballast.propose(@sheet.plan, @sheet.job()) returns made and proposal == made
   }
   claim if @mode is :reviewing(proposal) { is_sound_ballast(proposal, @sheet.plan) }
   // Until that's accepted or dropped, nothing else changes the plan.
@@ -321,23 +321,24 @@ pub fn App.next_exercise(edit self) {
 
 pub fn App.propose_ballast(edit self) {
   claim @sheet == old @sheet
-  claim if ballast.propose(@sheet.plan) returns made and made != @sheet.plan {
+  claim if ballast.propose(@sheet.plan, @sheet.job()) returns made and made != @sheet.plan {
     @mode == :reviewing(made)
   }
 
-  proposal = ballast.propose(@sheet.plan) catch misfit {
+  rows = limits.conditions(@sheet.plan)
+  proposal = ballast.propose(@sheet.plan, @sheet.job()) catch misfit {
     @notice =
       "Ballast can't help yet, since the grain doesn't fit at {words.row_list([misfit.row])}."
+        + words.loader_warning(rows)
     return
   }
 
-  flagged = limits.flagged_rows(limits.conditions(proposal))
   if proposal != @sheet.plan {
     @mode = :reviewing(proposal)
-  } else if flagged.is_empty() {
+  } else if limits.flagged_rows(rows).is_empty() {
     @notice = "The plan passes as it is."
   } else {
-    @notice = "No better ballast was found. {words.advice(flagged)}"
+    @notice = "No better ballast was found.{words.loader_warning(rows)}{words.advice(rows)}"
   }
 }
 

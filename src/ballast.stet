@@ -3,6 +3,7 @@
 // Pumps are slow, so the cure for one stage may have to start several stages earlier. The search
 // therefore looks at the whole plan. It lays a grid over the three tanks' levels, and keeps the
 // best route to each point of that grid, one stage after another.
+import ./job { Job, Totals }
 import ./limits { pump_limit }
 import ./plan { Plan, Stage }
 import ./profile { Profile }
@@ -17,7 +18,12 @@ const tanks: List<Compartment> = Compartment.all.filter(place => place.is_tank()
 pub data GrainDoesNotFit { row: Size }
 
 // Routes are compared by these fields in order, and less is better.
-data Cost { failed_stages: Int = 0, overshoot: Int = 0, tons_changed: Int = 0 }
+data Cost {
+  failed_stages: Int = 0,
+  overshoot: Int = 0,
+  ballast_left: Int = 0,
+  tons_changed: Int = 0,
+}
 
 Cost is Ordered
 
@@ -93,6 +99,16 @@ fn charge_for_limits(edit routes: List<Route?>, grid: Grid, planned: Contents) {
   }
 }
 
+// Adds to each route the cost of ending the plan at its point.
+fn charge_for_ballast_left(edit routes: List<Route?>, grid: Grid) {
+  var contents: Contents = ship.no_load
+  for point in 0..routes.size {
+    edit route = routes[point] else continue
+    grid.fill_tanks(point, edit contents)
+    route.cost.ballast_left = job.ballast_in(contents)
+  }
+}
+
 // A stage's grid, and for each of its points, where the best route to it came from.
 data Trail { grid: Grid, origins: List<u32?> }
 
@@ -101,7 +117,7 @@ type Anchor = planned_levels | starting_levels
 
 data Candidate { plan: Plan, cost: Cost }
 
-fn best_on_grid(planned: Plan, anchor: Anchor, step: Int) -> Candidate {
+fn best_on_grid(planned: Plan, is_cargo_exact: Bool, anchor: Anchor, step: Int) -> Candidate {
   claim result.plan.start == planned.start and result.plan.stages.size == planned.stages.size
   claim every at, stage in result.plan.stages {
     has_same_grain_and_hours(stage, planned.stages[at])
@@ -123,6 +139,8 @@ fn best_on_grid(planned: Plan, anchor: Anchor, step: Int) -> Candidate {
     charge_for_limits(edit routes, grid, rows[at + 1])
     trails.push(Trail { grid, origins: routes.map(found => found.map(route => u32(route.origin))) })
   }
+
+  if is_cargo_exact { charge_for_ballast_left(edit routes, grid) }
 
   // Follow the best route back to the start.
   best =
@@ -147,13 +165,13 @@ fn best_on_grid(planned: Plan, anchor: Anchor, step: Int) -> Candidate {
 // levels let a pump run at its full rate. Without odd tons, the two grids are the same.
 //
 // Every row of this plan has to fit, and its pumps have to keep up.
-fn search(planned: Plan, step: Int) -> Plan {
+fn search(planned: Plan, is_cargo_exact: Bool, step: Int) -> Plan {
   claim result.start == planned.start and result.stages.size == planned.stages.size
   claim every at, stage in result.stages { has_same_grain_and_hours(stage, planned.stages[at]) }
 
-  best = best_on_grid(planned, :planned_levels, step)
+  best = best_on_grid(planned, is_cargo_exact, :planned_levels, step)
   if planned.stages.any(stage => tanks.any(tank => stage.moves[Int(tank)] % step != 0)) {
-    rival = best_on_grid(planned, :starting_levels, step)
+    rival = best_on_grid(planned, is_cargo_exact, :starting_levels, step)
     if rival.cost < best.cost { return rival.plan }
   }
 
@@ -161,17 +179,25 @@ fn search(planned: Plan, step: Int) -> Plan {
 }
 
 // Returns the plan with the ballast that fails the fewest stages, then passes the limits by least,
-// and then changes the fewest tons. It may be the same plan.
-pub fn propose(current: Plan, step: Int = step_tons) -> Plan {
+// then leaves the least aboard if the cargo is exact, and then changes the fewest tons. The loader
+// is taken to keep up. It may be the same plan.
+pub fn propose(current: Plan, wanted: Job, step: Int = step_tons) -> Plan {
   claim if succeeds { is_sound_ballast(result, current) }
   claim if succeeds {
     every contents in result.contents_by_row() { tanks_fit(contents) }
   }
 
-  claim if limits.passes(current) { succeeds and result == current }
+  claim if limits.passes(current)
+      and Totals.new(current) returns own
+      and (own.cargo != wanted.cargo or own.ballast == 0) {
+    succeeds and result == current
+  }
+
   claim succeeds == grain_fits(current)
 
-  if limits.passes(current) {
+  totals = Totals.new(current)
+  is_cargo_exact = totals.cargo == wanted.cargo
+  if limits.passes(current) and (not is_cargo_exact or totals.ballast == 0) {
     proof pumping.a_safe_plan_is_sound(current)
     proof pumping.a_plan_that_fits_has_grain_that_does(current)
     return current
@@ -184,7 +210,7 @@ pub fn propose(current: Plan, step: Int = step_tons) -> Plan {
   }
 
   proof pumping.a_plan_that_fits_has_grain_that_does(planned)
-  found = search(planned, step)
+  found = search(planned, is_cargo_exact, step)
   prove every at, stage in found.stages { has_same_grain_and_hours(stage, current.stages[at]) }
   possible = pumping.as_far_as_possible(found)
   if possible != found { panic("the search keeps within the tanks and pumps") }

@@ -9,15 +9,35 @@ fn flagged(checked: Plan) -> List<Size> {
   limits.flagged_rows(rows)
 }
 
-test "a better order of holds is rescued, and filling from the bow can't be" {
-  expect flagged(exercises[1].plan) == [2] and flagged(propose(exercises[1].plan)) == []
-  expect flagged(exercises[0].plan) == [1, 2, 3, 4]
-  expect flagged(propose(exercises[0].plan)) == [4]
+// No plan's cargo is exact for this job, since the ship can't hold it.
+const unmet_job = Job { cargo: 30_001, hours: 19 }
+
+fn job_for(entered: Plan, is_cargo_exact: Bool) -> Job {
+  cargo = entered.stages.sum(stage => stage.moves[..5].sum(tons => Int(tons)))
+  if is_cargo_exact { Job { cargo, hours: 19 } } else { unmet_job }
 }
 
-test "a plan that passes is left as it is" {
-  passing = propose(exercises[1].plan)
-  expect propose(passing) == passing
+test "a better order of holds is rescued, and filling from the bow can't be" {
+  expect flagged(exercises[1].plan) == [2] and flagged(propose(exercises[1].plan, unmet_job)) == []
+  expect flagged(exercises[0].plan) == [1, 2, 3, 4]
+  expect flagged(propose(exercises[0].plan, unmet_job)) == [4]
+}
+
+test "a plan that passes is left as it is, until its cargo is exact" {
+  passing = propose(exercises[1].plan, unmet_job)
+  expect Totals.new(passing).ballast == 1100
+  expect propose(passing, Job { cargo: each(29_999, 30_001), hours: 19 }) == passing
+
+  emptied = propose(passing, exercises[1].job)
+  expect limits.passes(emptied) and Totals.new(emptied).ballast == 0
+  expect propose(emptied, exercises[1].job) == emptied
+}
+
+test "ballast that the ship needs, or that there's no time to pump, stays aboard" {
+  idle = Plan { start: [0, 0, 0, 0, 0, 2500, 4000, 2500], stages: [Stage { hours: each(1, 99) }] }
+  lighter = propose(idle, job_for(idle, true))
+  expect limits.passes(lighter) and 0 < Totals.new(lighter).ballast < 9000
+  expect propose(lighter, job_for(idle, true)) == lighter
 }
 
 test "pumping starts early when a later stage needs it" {
@@ -30,8 +50,8 @@ test "pumping starts early when a later stage needs it" {
     ],
   }
 
-  expect flagged(late) == [2] and flagged(propose(late)) == []
-  expect propose(late).stages[0].moves[Int(Compartment.mid_tank)] < -3000
+  expect flagged(late) == [2] and flagged(propose(late, unmet_job)) == []
+  expect propose(late, unmet_job).stages[0].moves[Int(Compartment.mid_tank)] < -3000
 }
 
 test "ballast that overfills a tank or outruns a pump is corrected" {
@@ -40,15 +60,17 @@ test "ballast that overfills a tank or outruns a pump is corrected" {
     stages: [Stage { hours: 1, moves: [0, 0, 0, 0, 0, 200, 999, 17] }],
   }
 
-  expect propose(careless).stages[0].moves == [0, 0, 0, 0, 0, 63, 400, 17]
+  expect propose(careless, unmet_job).stages[0].moves == [0, 0, 0, 0, 0, 63, 400, 17]
 }
 
 test "grain that doesn't fit has to be corrected first" {
   overfilled = Plan { stages: [Stage {}, Stage { moves: [each(6001, -1), 0, 0, 0, 0, 0, 0, 0] }] }
-  expect propose(overfilled) fails GrainDoesNotFit { row: 2 }
+  expect propose(overfilled, unmet_job) fails GrainDoesNotFit { row: 2 }
 }
 
-test "a plan with no stages has nothing to change" { expect propose(Plan {}) == Plan {} }
+test "a plan with no stages has nothing to change" {
+  expect propose(Plan {}, job_for(Plan {}, each(false, true))) == Plan {}
+}
 
 const coarse_step = 500
 
@@ -125,7 +147,7 @@ test "no ballast on the grid does better than the proposal" (sketches: [Sketch; 
   for edit stage in wanted.stages { stage.hours = stage.hours.round_up(5) }
 
   wanted = pumping.as_far_as_possible(wanted)
-  (failed, tons) = score(propose(wanted, coarse_step), wanted)
+  (failed, tons) = score(propose(wanted, unmet_job, coarse_step), wanted)
   (fewest_failed, fewest_tons) = best_score(wanted)
   expect failed == fewest_failed
   expect failed > 0 or tons == fewest_tons
@@ -133,7 +155,7 @@ test "no ballast on the grid does better than the proposal" (sketches: [Sketch; 
 
 test "the search's own answer is pumpable, and no worse than the plan" (sketches: [Sketch; 4]) {
   planned = pumping.as_far_as_possible(plan_from(sketches))
-  found = search(planned, coarse_step)
+  found = search(planned, each(false, true), coarse_step)
   expect pumping.as_far_as_possible(found) == found
   expect flagged(found).size <= flagged(planned).size
 }
@@ -188,10 +210,11 @@ fn plan_near_limits(water: Water, pours: [Pour], hours: Hours) -> Plan {
   drawn
 }
 
-// Stages failed, thousandths past the limits, and tons changed. NOTES.md ranks them in that order.
-type Rank = (Int, Int, Int)
+// Stages failed, thousandths past the limits, ballast left if the cargo is exact, and tons changed.
+// NOTES.md ranks them in that order.
+type Rank = (Int, Int, Int, Int)
 
-fn plus(a: Rank, b: Rank) -> Rank { (a.0 + b.0, a.1 + b.1, a.2 + b.2) }
+fn plus(a: Rank, b: Rank) -> Rank { (a.0 + b.0, a.1 + b.1, a.2 + b.2, a.3 + b.3) }
 
 // Goes by the flags and by the limits in plain numbers, and not by the search's own measure.
 fn rank_of_load(load: ship.Load) -> Rank {
@@ -215,11 +238,12 @@ fn rank_of_load(load: ship.Load) -> Rank {
     excess += ((figure - limit).abs() * 1000).ceil_div(limit)
   }
 
-  (if condition.passes() { 0 } else { 1 }, excess, 0)
+  (if condition.passes() { 0 } else { 1 }, excess, 0, 0)
 }
 
-fn rank_of(candidate: Plan, wanted: Plan) -> Rank {
-  var rank: Rank = (0, 0, score(candidate, wanted).1)
+fn rank_of(candidate: Plan, wanted: Plan, is_cargo_exact: Bool) -> Rank {
+  left = candidate.contents_by_row()[candidate.stages.size][5..].sum()
+  var rank: Rank = (0, 0, if is_cargo_exact { left } else { 0 }, score(candidate, wanted).1)
   for contents in candidate.contents_by_row()[1..] { rank = plus(rank, rank_of_load(contents)) }
   rank
 }
@@ -235,13 +259,16 @@ fn levels_within_reach(level: Int, from: Int, capacity: Int, reach: Int) -> List
 }
 
 // A plain model, which tries every move of all three pumps from every load that can be reached.
-fn best_rank(wanted: Plan) -> Rank {
-  min(best_rank_from(wanted, row => row), best_rank_from(wanted, _ => 0))
+fn best_rank(wanted: Plan, is_cargo_exact: Bool) -> Rank {
+  min(
+    best_rank_from(wanted, is_cargo_exact, row => row),
+    best_rank_from(wanted, is_cargo_exact, _ => 0),
+  )
 }
 
 // Each row's steps are counted from the levels at the row that `anchor_of` gives.
-fn best_rank_from(wanted: Plan, anchor_of: fn(Int) -> Int) -> Rank {
-  var reached = Map<Contents, Rank>.of_pairs([(wanted.start, (0, 0, 0))])
+fn best_rank_from(wanted: Plan, is_cargo_exact: Bool, anchor_of: fn(Int) -> Int) -> Rank {
+  var reached = Map<Contents, Rank>.of_pairs([(wanted.start, (0, 0, 0, 0))])
   for at, stage in wanted.stages {
     planned = wanted.contents_by_row()[at + 1]
     from = wanted.contents_by_row()[anchor_of(at + 1)]
@@ -256,9 +283,10 @@ fn best_rank_from(wanted: Plan, anchor_of: fn(Int) -> Int) -> Rank {
             after = [planned[0], planned[1], planned[2], planned[3], planned[4], aft, mid, fore]
             var rank = copy so_far
             for tank in 5..8 {
-              rank.2 += (after[tank] - before[tank] - stage.moves[tank]).abs()
+              rank.3 += (after[tank] - before[tank] - stage.moves[tank]).abs()
             }
 
+            if is_cargo_exact and at == wanted.stages.size - 1 { rank.2 = aft + mid + fore }
             next[after] = min(rank, next.get(after) else rank)
           }
         }
@@ -276,7 +304,9 @@ test "no ballast in steps of 100 t ranks above the proposal, over two stages" (
   pours: [Pour; 2],
 ) {
   wanted = plan_near_limits(water, pours, 1)
-  expect rank_of(propose(wanted), wanted) == best_rank(wanted)
+  is_exact = each(false, true)
+  proposal = propose(wanted, job_for(wanted, is_exact))
+  expect rank_of(proposal, wanted, is_exact) == best_rank(wanted, is_exact)
 }
 
 test "no ballast in steps of 100 t ranks above the proposal, with time to fill any tank" {
@@ -288,14 +318,17 @@ test "no ballast in steps of 100 t ranks above the proposal, with time to fill a
     (Pour { toward: [0, 6000, 6000, 6000, 0], beyond: 6000, ballast: [0, -7, 0] }, 1),
   )
   wanted = plan_near_limits(Water { aft: 1237, mid: 911, fore: 2463 }, [pour], 10)
-  rank = rank_of(propose(wanted), wanted)
+  is_exact = each(false, true)
+  rank = rank_of(propose(wanted, job_for(wanted, is_exact)), wanted, is_exact)
   expect flagged(wanted) == [1] and rank.0 == failures
-  expect rank == best_rank(wanted)
+  expect rank == best_rank(wanted, is_exact)
 }
 
 test "the search leaves a plan that's right at its limits" (water: Water, pours: [Pour; 3]) {
   at_limits = plan_near_limits(water, pours.map(pour => Pour { ..pour, beyond: 0 }), 1)
-  if flagged(at_limits).all(row => row == 0) { expect search(at_limits, step_tons) == at_limits }
+  if flagged(at_limits).all(row => row == 0) {
+    expect search(at_limits, false, step_tons) == at_limits
+  }
 }
 
 test "entries that aren't whole hundreds don't hide ballast that passes" {
@@ -305,7 +338,7 @@ test "entries that aren't whole hundreds don't hide ballast that passes" {
     for tank in 5..8 { hurried.stages[at].moves[tank] = -250 }
   }
 
-  expect flagged(propose(hurried)) == []
+  expect flagged(propose(hurried, unmet_job)) == []
 }
 
 // What's asked of a pump in an hour, which is then cut to what it can do.
@@ -330,5 +363,5 @@ test "whatever ballast was entered, a proposal does as well as pumps that run fl
     for tank in 0..3 { entered.stages[at].moves[5 + tank] = pour.ballast[tank] }
   }
 
-  expect flagged(propose(entered)).size <= flagged(known).size
+  expect flagged(propose(entered, unmet_job)).size <= flagged(known).size
 }

@@ -20,9 +20,15 @@ pub spec fn Job.is_done(self, plan: Plan, end: Contents) -> Bool {
     and plan.stages.sum(stage => stage.hours) <= @hours
 }
 
-fn grain_in(contents: Contents) -> Int { contents.sum() - ballast_in(contents) }
+fn grain_in(contents: Contents) -> Int {
+  claim result == contents[..5].sum()
 
-fn ballast_in(contents: Contents) -> Int {
+  Compartment.all.sum(place => if place.is_tank() { 0 } else { contents[Int(place)] })
+}
+
+pub fn ballast_in(contents: Contents) -> Int {
+  claim result == contents[5..].sum()
+
   Compartment.all.sum(place => if place.is_tank() { contents[Int(place)] } else { 0 })
 }
 

@@ -21,15 +21,15 @@ pub fn runs(app: App, conditions: [Condition]) -> List<Run> {
       Run { text: entry_hint(app.sheet, conditions) },
     ]
     :confirming_quit => [Run { text: "Quit? Nothing is saved.", style: attention }]
-    :reviewing(proposal) => proposal_summary(app.sheet, proposal, limits.flagged_rows(conditions))
+    :reviewing(proposal) => proposal_summary(app.sheet, proposal, conditions)
   }
 }
 
-fn proposal_summary(sheet: Sheet, proposal: Plan, flagged: [Size]) -> List<Run> {
-  outcome = if flagged.is_empty() {
+fn proposal_summary(sheet: Sheet, proposal: Plan, conditions: [Condition]) -> List<Run> {
+  outcome = if limits.flagged_rows(conditions).is_empty() {
     "With the changes marked *, the plan passes."
   } else {
-    "The changes marked * aren't enough. {words.advice(flagged)}"
+    "The changes marked * aren't enough.{words.loader_warning(conditions)}{words.advice(conditions)}"
   }
 
   [

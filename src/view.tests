@@ -225,8 +225,9 @@ test "n goes round the practice plans, and can be undone" {
 
 test "b shows a proposal beside the trainee's figures, and Escape drops it" {
   screen = screen_after("nb{down}")
-  expect screen.contains("Proposal PASSES") and screen.contains("+6000 · ·* -800 +200*")
-  expect screen.contains("the plan passes. Stage 2 had Aft -500, Fore -500.")
+  expect screen.contains("Proposal PASSES") and screen.contains("+6000 · -500 -800 +300*")
+  expect screen.contains("the plan passes. Stage 2 had Fore -500.")
+  expect screen_after("b").contains("Stage 1 had Aft -500, Mid -800, Fore -500.")
   expect screen_after("nb{escape}{down}") == screen_after("n{down}")
 }
 
@@ -448,4 +449,74 @@ test "t changes nothing while a stage works several holds" {
   expect hours_after("{all_holds_at_once()}t") == [99]
   expect screen_after("{all_holds_at_once()}t").contains("while stage 1 works several holds.")
   expect hours_after("{down}1\rt") == [6, 6, 6, 6, 6]
+}
+
+const ready_in_full = "Cargo 30000 of 30000 t, ballast 0 t, time 19 of 19 h: READY TO SAIL"
+
+test "t and b make the better order ready to sail, and one more hour spoils that" {
+  expect screen_after("ntb").contains("Proposal PASSES {ready_in_full}")
+  expect screen_after("ntb\r").contains("poor ballast PASSES {ready_in_full}")
+
+  late = "ntb\r{end}{left}5\r"
+  expect screen_after(late)
+    .contains("PASSES Cargo 30000 of 30000 t, ballast 0 t, time 20 of 19 h: NOT READY")
+  expect printout(App.new().after(["{late}uqy"])).ends_with("\n{ready_in_full}\nPASSES")
+}
+
+test "a proposal empties the tanks, and leaves the hours alone" {
+  expect hours_after("nb\r") == [6, 6, 6, 6, 6]
+  expect screen_after("nb\r")
+    .contains("PASSES Cargo 30000 of 30000 t, ballast 0 t, time 30 of 19 h: NOT READY")
+}
+
+test "the shortest hours may be too few for the ballast that an order of holds needs" {
+  stages = [5, 1, 2, 3, 4].map(hold => {
+    var stage = [6, 0, 0, 0, 0, 0, -500, -800, -500]
+    stage[6 - hold] = 6000
+    stage
+  })
+
+  hurried = "nn{entering(stages)}tb\r"
+  expect screen_after(hurried).contains("Your own plan FAILS at stage 1 Cargo")
+  expect screen_after("{hurried}{home}{down}{left.repeat(8)}4\rb\r")
+    .contains("plan PASSES Cargo 30000 of 30000 t, ballast 0 t, time 20 of 19 h: NOT READY")
+}
+
+test "a passing part cargo gets a proposal that makes it ready to sail" {
+  timed = "nnn"
+    + entering([
+      [6, 0, 0, 6000, 0, 0, 0, 0, 0],
+      [6, 0, 0, 0, 0, 6000, 0, 0, 0],
+      [6, 0, 6000, 0, 0, 0, 0, 0, 0],
+    ])
+    + "t"
+  laden = "Cargo 18000 of 18000 t, ballast 9000 t, time 11 of 11 h: NOT READY"
+  ready = "Cargo 18000 of 18000 t, ballast 0 t, time 11 of 11 h: READY TO SAIL"
+  expect hours_after(timed) == [3, 4, 4] and screen_after(timed).contains("PASSES {laden}")
+  expect screen_after("{timed}b").contains("Proposal PASSES {ready}")
+  expect printout(App.new().after(["{timed}b"])).ends_with("\n{laden}\nPASSES")
+  expect screen_after("{timed}b\r").contains("Part cargo PASSES {ready}")
+  expect screen_after("{timed}b\rn")
+    .contains("bow FAILS at stages 1, 2, 3, 4 Cargo 30000 of 30000 t, ballast 0 t, time 30 of 19 h")
+  expect screen_after("{timed}b\rnu").contains("Part cargo PASSES {ready}")
+}
+
+test "b changes nothing where only the loader fails, and says that ballast can't mend it" {
+  app = App.new().after([all_holds_at_once()])
+  expect app.after(["b\r"]).sheet == app.sheet
+  expect screen_after("{all_holds_at_once()}b").contains(
+    "No better ballast was found. The loader fails stage 1, and ballast can't mend that. b ballast"
+  )
+}
+
+test "whatever else b answers, it names the stages that the loader fails" {
+  warning = "The loader fails stage 1, and ballast can't mend that."
+  (typed, answer) = each(
+    ("n\x1b[D2\rb", "aren't enough. {warning}"),
+    ("\x1b[D2\rb", "aren't enough. {warning} Try another order of holds"),
+    ("\x1b[D2\rb\rb", "No better ballast was found. {warning} Try another order of holds"),
+    ("1\rb", "the grain doesn't fit at stage 5. {warning}"),
+  )
+  screen = screen_after(typed)
+  expect screen.contains(answer) and not screen.lower_ascii().contains("passes")
 }

@@ -68,12 +68,25 @@ pub fn job_line(wanted: Job, totals: Totals, is_ready: Bool) -> Text {
     + if is_ready { "READY TO SAIL" } else { "NOT READY" }
 }
 
-// What to try for the rows that ballast didn't mend.
-pub fn advice(flagged: [Size]) -> Str {
-  if flagged.has(0) {
-    "The starting load is yours to correct."
+// A sentence to follow another, if the loader fails any stage.
+pub fn loader_warning(conditions: [Condition]) -> Text {
+  var rows = List<Size>()
+  for row, condition in conditions {
+    if condition.problems.any(found => found.is_with_loader()) { rows.push(row) }
+  }
+
+  if rows.is_empty() { return "" }
+  " The loader fails {row_list(rows)}, and ballast can't mend that."
+}
+
+// A sentence to follow another, on what to try for any problems other than the loader's.
+pub fn advice(conditions: [Condition]) -> Str {
+  if not conditions[0].passes() {
+    " The starting load is yours to correct."
+  } else if conditions.any(row => row.problems.any(found => not found.is_with_loader())) {
+    " Try another order of holds, smaller pours or more hours."
   } else {
-    "Try another order of holds, smaller pours or more hours."
+    ""
   }
 }
 
