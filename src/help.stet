@@ -1,22 +1,24 @@
 // The page of help: the ship, its limits and the keys.
 import extra/term_ui as ui
 import extra/tui { Style }
+import ./job { Job }
 import ./limits { End, max_bending_ton_meters, max_depth_cm }
+import ./loader
 import ./ship { Compartment, beam, empty_ship, length }
 import ./words { meters }
 
 const key_guide = """
-    arrows     choose a cell            b    propose ballast for the whole plan
-    0-9 + -    type tons or hours       a x  add a stage below, remove this one
-    Enter Esc  set the cell, or cancel  [ ]  load this grain earlier, or later
-    Delete     clear the cell           n    next practice plan
-    Home End   the start, last stage    u q  undo, quit
+    arrows     choose a cell            b      propose ballast for the whole plan
+    0-9 + -    type tons or hours       t      give every stage its fewest hours
+    Enter Esc  set the cell, or cancel  a x    add a stage below, remove this one
+    Delete     clear the cell           [ ]    load this grain earlier, or later
+    Home End   the start, last stage    n u q  next practice plan, undo, quit
     """
 
 fn heading(title: Str) { ui.label(title, style: Style { bold: true, color: :cyan }) }
 
 fn the_ship() {
-  heading("The ship")
+  heading("The ship and the loader")
   empty_tons = empty_ship.sum(part => part.tons)
   hold = Compartment.hold_1
   ui.text(
@@ -28,24 +30,35 @@ fn the_ship() {
       ui.label("  {tank.title.pad_end(10)} holds {tank.capacity} t, and pumps {rate} t an hour")
     }
   }
+
+  ui.label(
+    "The loader works one hold a stage, at {loader.tons_per_hour} t an hour. "
+      + "Changing holds adds {loader.hours_to_change_holds} h."
+  )
 }
 
 fn the_limits() {
   heading("The limits, at the start and after every stage")
-  for end in End.all {
-    ui.label("  The {end.title} is {meters(end.min_depth_cm)} to {meters(max_depth_cm)} m deep.")
-  }
-
+  depths = End.all.map(
+    end => "The {end.title} is {meters(end.min_depth_cm)} to {meters(max_depth_cm)} m deep."
+  )
+  ui.label("  {depths.join(" ")}")
   ui.label("  The hull bends by no more than {max_bending_ton_meters} t·m, which is 100%.")
   ui.text(
     "Weight at the ends makes the hull hog, like a plank over a log. Weight in the middle makes it sag. A figure marked ! breaks a limit."
   )
 }
 
-pub fn show() {
+fn the_job(wanted: Job) {
+  heading("The job: load a cargo of exactly {wanted.cargo} t within {wanted.hours} h")
+  ui.label("To be ready to sail, the plan must also pass, and end with every tank empty.")
+}
+
+pub fn show(wanted: Job) {
   ui.column(height: :fill, gap: 1, () => {
     ui.column(the_ship)
     ui.column(the_limits)
+    ui.column(() => the_job(wanted))
     ui.column(() => {
       heading("Keys")
       for line in key_guide.lines() { ui.label(line) }

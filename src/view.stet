@@ -33,7 +33,12 @@ pub fn show(edit app: App) {
     keys.handle(edit app)
     width = min(columns, max_columns)
     ui.column(width: :fixed(width), height: :fill, () => {
-      if app.mode is :reading_help { help.show() } else { main_screen(app, width, rows) }
+      if app.mode is :reading_help {
+        help.show(app.sheet.job())
+      } else {
+        main_screen(app, width, rows)
+      }
+
       ui.key_help()
     })
   })

@@ -305,6 +305,14 @@ test "the help fits the smallest window, and leaves the plan alone" {
   expect screen_after("?x5{down}{escape}") == screen_after("")
 }
 
+test "the help gives the loader, this plan's job and t" {
+  screen = screen_after("?")
+  expect screen.contains("one hold a stage, at 2000 t an hour. Changing holds adds 1 h.")
+  expect screen.contains("t give every stage its fewest hours")
+  expect screen.contains("30000 t within 19 h")
+    and screen_after("nnn?").contains("18000 t within 11 h")
+}
+
 test "q asks before it quits, and names the keys that answer" {
   screen = screen_after(each("q", ";", "q200\rq"))
   expect screen.ends_with("Quit? Nothing is saved. y quit n go back escape go back")
