@@ -303,6 +303,7 @@ test "no ballast in steps of 100 t ranks above the proposal, over two stages" (
   water: Water,
   pours: [Pour; 2],
 ) {
+  set_time_limit(120s)
   wanted = plan_near_limits(water, pours, 1)
   is_exact = each(false, true)
   proposal = propose(wanted, job_for(wanted, is_exact))

@@ -33,10 +33,15 @@ fn main() {
   // Plans have no limit on their stages. This one is far longer than any real loading.
   terminal.add("\x1b[H\ru{"a".repeat(295)}".bytes)
   wait_for(terminal, edit screen, "FAILS at stage 297")
+  terminal.add("t".bytes)
+  wait_for(terminal, edit screen, "time 314 of 19 h: NOT READY")
+  terminal.add("u".bytes)
+  wait_for(terminal, edit screen, "time 1800 of 19 h: NOT READY")
   terminal.add("b".bytes)
   wait_for(terminal, edit screen, "Proposal PASSES")
   terminal.add("\r".bytes)
   wait_for(terminal, edit screen, "b ballast")
+  wait_for(terminal, edit screen, "Cargo 30000 of 30000 t, ballast 0 t")
   terminal.add("q".bytes)
   wait_for(terminal, edit screen, "Quit? Nothing is saved.")
   terminal.add("y".bytes)
