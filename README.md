@@ -7,12 +7,12 @@ only.
 
 ```
 Cargo Hold by Hold: Filled from the bow              FAILS at stages 1, 2, 3, 4
-          ⣀⣀⣀⣀⣀⣀⣀⣀⡀
- stern    ⡇    ⢸  ⠈⠉⠉⠉⠉⠉⠉⢹⠉⠉⠉⠑⠒⠒⠒⠒⠒⢲⠒⠒⠒⠒⠤⠤⠤⠤⠤⢤⢤⣤⣤⣤⣤⣀⣀⣀⣀⣀⣀⣀⣀⣀⣀⡀         bow
- 2.71 m!  ⡇    ⢸  No.5   ⢸  No.4   ⢸  No.3   ⢸⢸⣿No.2⣿⣿⣿⢸⢸⣿No.1⣿⣿⣿⢹⠉⠉⠉⢹ 8.26 m!
-⢝⢝⢝⢝⢝⢝⢝⢝⢝⢝⠧⠥⠥⠥⠥⠽⠥⠥⢅⣁⣁⣁⣁⣁⣁⣹⣁⣁⣁⡁⠁⠁⠁⠁⠁⢹⠁⠁⠁⠁⠁⠁⠁⠁⠁⢹⢹⣿⣿⣿⣿⣿⣿⣿⣿⢹⢹⣿⣿⣿⣿⣿⣿⣿⣿⢹⠁⠁⠁⢹⢝⢝⢝⢝⢝⢝⢝⢝⢝⢝
-⢕⢕⢕⢕⢕⢕⢕⢕⢕⢕⢕⢕⢕⢕⢕⢕⢕⢕⢕⢕⢕⢕⢕⢕⢕⢕⢕⢕⢕⠍⠉⠉⠉⠉⠉⠉⠉⠉⠉⠉⠒⠒⠒⠒⠒⠚⠚⠛⠛⠛⠛⠿⠿⠿⠿⠼⠼⠿⠿⠿⠿⢿⣿⣿⣿⣸⣀⣀⣀⣸⢕⢕⢕⢕⢕⢕⢕⢕⢕⢕
-⢕⢕⢕⢕⢕⢕⢕⢕⢕⢕⢕⢕⢕⢕⢕⢕⢕⢕⢕⢕⢕⢕⢕⢕⢕⢕⢕⢕⢕⢕⢕⢕⢕⢕⢕⢕⢕⢕⢕⢕⢕⢕⢕⢕⢕⢕⢕⢕⢕⢕⢕⢕⢕⢕⢕⢕⢕⢕⢕⢕⢕⢕⢕⢕⢕⢕⢕⢕⢕⢕⢕⢕⢕⢕⢕⢕⢕⢕⢕⢕
+Cargo 30000 of 30000 t, ballast 0 t, time 30 of 19 h: NOT READY
+ stern    ⡤⠤⠤⢄⣀⣀⣀⣀⣀⣀⣀⣀⣀⣀⣀⣀                                             bow
+ 2.71 m!  ⡇    ⢸  No.5   ⢸⠉⠉⠉⠉⠉⠉⠉⠉⠉⢹⠉⠉⠉⠒⠒⠒⠒⠒⠒⢲⢲⣶⣶⣶⣶⣶⣤⣤⣤⢤⢤⣤⣤⣤⣤⣤⣤⣤⣤⣀⣀⣀⣀⣀ 8.26 m!
+⢤⢤⢤⢤⢤⢤⢤⢤⢤⢤⣇⣄⣄⡄⠄⢼⠄⠄⠄⠄⠄⠄⠄⠄⠄⢼⠄⠄No.4⠄⠄⠄⢼⠄⠄No.3⠄⠄⠄⢼⢼⣿No.2⣿⣿⣿⢼⢼⣿No.1⣿⣿⣿⢼⠄⠄⠄⢼⢤⢤⢤⢤⢤⢤⢤⢤⢤⢤
+⢕⢕⢕⢕⢕⢕⢕⢕⢕⢕⢕⢕⢕⠍⠉⠉⠉⠉⠉⠉⠉⠉⠉⠉⠉⠉⠒⠒⠒⠒⠒⠒⠒⠒⠒⠚⠒⠒⠒⠤⠤⠤⠤⠤⠤⠼⠼⠿⠿⠿⠿⠿⣿⣿⣿⣸⣸⣿⣿⣿⣿⣿⣿⣿⣿⢸   ⢸⢕⢕⢕⢕⢕⢕⢕⢕⢕⢕
+⢕⢕⢕⢕⢕⢕⢕⢕⢕⢕⢕⢕⢕⢕⢕⢕⢕⢕⢕⢕⢕⢕⢕⢕⢕⢕⢕⢕⢕⢕⢕⢕⢕⢕⢕⢕⢕⢕⢕⢕⢕⢕⢕⢕⢕⢕⢕⢕⢕⢕⢕⢕⢕⢕⢕⢕⢕⢕⢕⢕⢕⢕⢕⢕⢕⠉⠉⠉⠉⠉⢕⢕⢕⢕⢕⢕⢕⢕⢕⢕
  ballast  Aft ██████░░░░ Mid ███████████████░░░░░░░░░░ Fore ██████░░░
 hog limit ⠄ ⠄ ⠄ ⠄ ⠄ ⠄ ⠄ ⠄ ⠄ ⠄⣀⣄⣀⣄⣀⣄⣀⣄⣀⠄ ⠄ ⠄ ⠄ ⠄ ⠄ ⠄ ⠄ ⠄ ⠄ ⠄ ⠄ ⠄ ⠄ ⠄ ⠄
           ⢀⣀⣀⣀⣀⣀⣠⣤⣤⣤⣶⣶⣶⣾⣿⣿⣿⣿⣿⣿⣿⣿⣿⣿⣿⣿⣿⣿⣿⣿⣿⣿⣷⣶⣦⣤⣤⣀⣀⡀                     hogs 78%
@@ -29,7 +29,7 @@ Start       0     0     0     0     0  2500  4000  2500  9000  4.66  3.27   53%
 After 2     0     0     0  6000  6000  1500  2400  1500
 Stage 2: 5.55 m down by the bow. The stern is shallower than 3.50 m. The bow is
 deeper than 8.00 m.
-b ballast  a add stage  x remove  n next plan  u undo  ? help  q quit
+b ballast  t hours  a add stage  x remove  n next plan  u undo  ? help  q quit
 ```
 
 ## Running it
@@ -40,7 +40,18 @@ It needs a UTF-8 terminal of at least 80 by 24.
 
 It opens on a ship that's filled from the bow, which fails at four of its five stages. Press Down to
 watch each one. Press `b`, and the best ballast that it finds still fails at stage 4. Now press Esc,
-`n` for a better order of holds, `b` and Enter, and the plan passes.
+`n` for a better order of holds, `b` and Enter, and the plan passes. It takes 30 hours of the 19
+allowed, though. Press `u`, `t`, `b` and Enter, and it's READY TO SAIL.
+
+One loader works one hold in a stage, at 2000 t an hour, in or out. It needs an extra hour whenever
+the stage just before moved grain, but none in this hold. A stage that works several holds or outruns
+the loader fails, and ballast can't mend that.
+
+Each practice plan has a job: 30000 t in 19 h, or for "Part cargo", 18000 t in 11 h. The line under
+the title gives the grain gained, the ballast left at the end and the hours of the whole plan. It
+says READY TO SAIL when the plan passes, the cargo is exact, every tank ends empty and the time is
+within what's allowed. Once the cargo is exact, a proposal also leaves as little ballast as it can,
+so a plan that passes may get one too.
 
 A proposal tries tank levels in steps of 100 t. It may miss a plan that passes only between two
 steps, so ballast may still be enough when it suggests changing the grain or the hours.
@@ -52,10 +63,11 @@ steps, so ballast may still be enough when it suggests changing the grain or the
 | Delete | Clear the cell |
 | `a`, `x` | Add a stage below, or remove this one |
 | `[`, `]` | Load this stage's grain one stage earlier, or later |
+| `t` | Set every stage to the fewest hours that its loader and pumps need, which may lengthen it |
 | `b` | Propose ballast. Enter accepts it, and Esc keeps your plan. |
 | `n` | Go to the next practice plan |
 | `u` | Undo |
-| `?` | Show the ship's figures, the limits and the keys |
+| `?` | Show the ship's figures, the loader, the limits, the job and the keys |
 | `q` | Quit. It asks first: `y` quits, and Esc or `n` goes back. Nothing is saved, so the table is printed for you to copy. |
 
 A terminal sends a special key as Esc and a few characters, mostly beginning with `[` or `O`, so it
@@ -82,16 +94,23 @@ finishes, and not that the program can't crash.
   the beam equation at every whole meter. The peak is never less than the bending at any point,
   between whole meters too, and is less than 0.1 t·m too high.
 - **Passing.** A plan passes only if, at the start and after every stage, everything fits, both ends
-  are within their depths, the bending is within its limit all along the hull, and the pumps keep
-  up. Every stage that breaks one of those is flagged, and none is that meets them all with 0.1 t·m
-  of bending to spare.
+  are within their depths, the bending is within its limit all along the hull, no stage works
+  several holds, and the loader and the pumps keep up. Every stage that breaks one of those is
+  flagged, and none is that meets them all with 0.1 t·m of bending to spare.
 - **The verdict.** The title's verdict reads PASSES only if the plan given to the table passes, and
   otherwise FAILS. The printout is of the trainee's own plan, never a proposal, and ends with that
   plan's verdict. The proofs stop at that text, before it reaches the terminal.
+- **The job.** Its line ends in READY TO SAIL exactly when the plan passes, loads exactly its cargo,
+  ends with every tank empty and keeps to its time, and otherwise in NOT READY. On the screen that's
+  the plan in the table, and in the printout the trainee's own. These proofs stop at the text too.
+- **Shortest hours.** Setting them changes nothing but the hours. The loader and the pumps then keep
+  up, and no stage could be shorter. It changes nothing while a stage works several holds, and adds
+  nothing to undo if nothing changed.
 - **Proposals.** One never overfills a tank, takes out water that isn't there or outruns a pump,
   because that's checked on every call. It leaves the grain, the hours and the starting load alone.
-  Asking is refused only if the grain doesn't fit, and a plan that passes is left as it is. The
-  search's measure of a load is zero exactly when that load wouldn't be flagged.
+  Asking is refused only if the grain doesn't fit, and a plan that passes is left as it is, unless
+  its cargo is exact and it ends with ballast aboard. The search's measure of a load is zero exactly
+  when that load wouldn't be flagged.
 - **Accepting.** Asking for a proposal doesn't change the plan, and a proposal that differs from it
   goes under review. What's under review is the proposal for the plan as it stands. Meanwhile only
   Enter changes the plan, and it changes it to that proposal. Esc ends the review, and then there's
@@ -103,6 +122,10 @@ finishes, and not that the program can't crash.
 - That a proposal is the best on its grid. The search is compared with trying every choice of
   ballast: in steps of 100 t with odd tons near the limits, over one long stage or two short ones,
   and in steps of 500 t over two long ones. It's also compared with pumps that run flat out.
+  The comparisons in steps of 100 t are made both with exact cargo and without. So it's only tested
+  that a passing plan's proposal still passes, and leaves less ballast.
+- Which job each practice plan has, the figures in its line, and that the line is always shown.
+- That `t` names the first stage with several holds, and `b` the stages that the loader fails.
 - Which key makes which edit, and the figures in the table. Random edits, proposals and undos are
   made both on the screen and on a plain table, and every entry, total and verdict is compared, in
   the printout too.
