@@ -1,7 +1,11 @@
 # Notes
 
 ## Open questions about the spec
-None.
+- What should `f` do when an earlier stage overfills a tank, takes out water that isn't there or
+  outruns a pump? The ticket only covers depth and bending. Rule 11 forbids correcting that stage,
+  and rule 4 forbids proposing a plan that has it. So `f` proposes nothing, and names the first such
+  stage. To have it propose for the rest anyway, rule 4 would have to cover only the stages from the
+  selected one on.
 
 ## Rules that must always hold
 1. The tons aboard after any stage equal the starting load, plus everything added, less everything
@@ -19,6 +23,8 @@ None.
    and keeps to its time.
 10. When `t` sets the hours, it changes nothing else, the loader and pumps keep up, and no stage
     could be shorter.
+11. `f` never changes the start, or any stage before the one that was selected when it was pressed.
+12. Enter puts exactly the proposal that's shown into the plan.
 
 ## Other rules
 - There's one fixed ship, in src/ship.stet. Trim is shown, but has no limit of its own.
@@ -51,12 +57,18 @@ None.
   the starting levels. It prefers the fewest failed stages, then the least excess over the limits,
   then, if the cargo is exact, the least ballast left at the end, and then the fewest tons changed.
   So it may leave a stage right at a limit.
-- A proposal ranks as if the loader kept up. Whatever else `b` answers, it names the stages that the
-  loader fails, and says that ballast can't mend that.
+- `f` ranks only the selected stage and those after it, and its starting levels are those that the
+  earlier stages leave. The whole plan decides whether the cargo is exact. On the start or stage 1
+  it's just `b`, in its words too.
+- `f` says where it begins, and names the earlier stages that break a depth or bending limit as too
+  late to mend. It suggests other grain or hours only if one of the remaining stages breaks a limit.
+  As with `b`, the trainee's own figures after that sentence follow the selection.
+- A proposal ranks as if the loader kept up. Whatever else `b` or `f` answers, it names the stages of
+  the whole plan that the loader fails, and says that ballast can't mend that.
 - A stage's excess is in thousandths of each limit that it breaks, rounded up and added together.
   For that ranking alone, bending that's over the limit is measured at whole meters.
 - A plan that passes is left as it is, unless its cargo is exact and a proposal leaves less ballast.
-- There's no proposal while the grain itself doesn't fit.
+- There's no proposal while the grain itself doesn't fit, at any stage.
 - `[` and `]` swap only the grain of two stages. Ballast and hours stay where they are.
 - The sentences under the table get two lines, or as many more as they need, which the table gives
   up. Only an entry that's hundreds of characters long, or has many lines, ends in `…`.
