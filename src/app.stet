@@ -326,10 +326,14 @@ pub fn App.propose_ballast(edit self) {
   }
 
   rows = limits.conditions(@sheet.plan)
-  proposal = ballast.propose(@sheet.plan, @sheet.job()) catch misfit {
-    @notice =
-      "Ballast can't help yet, since the grain doesn't fit at {words.row_list([misfit.row])}."
-        + words.loader_warning(rows)
+  proposal = ballast.propose(@sheet.plan, @sheet.job()) catch obstacle {
+    reason = match obstacle {
+      ballast.GrainDoesNotFit { row } => "the grain doesn't fit at {words.row_list([row])}"
+      ballast.EarlierBallastIsImpossible { row } =>
+        "stage {row} stays as entered, and asks too much of a tank or a pump"
+    }
+
+    @notice = "Ballast can't help yet, since {reason}.{words.loader_warning(rows)}"
     return
   }
 

@@ -5,9 +5,11 @@
 // best route to each point of that grid, one stage after another.
 import ./job { Job, Totals }
 import ./limits { pump_limit }
-import ./plan { Plan, Stage }
+import ./plan { Plan, Stage, StageNumber, is_same_before }
 import ./profile { Profile }
-import ./pumping { grain_fits, has_same_grain_and_hours, is_sound_ballast, tanks_fit }
+import ./pumping {
+  grain_fits, has_same_grain_and_hours, is_possible_through, is_sound_ballast, tanks_fit,
+}
 import ./ship { Compartment, Contents }
 
 pub const step_tons = 100
@@ -16,6 +18,10 @@ const tanks: List<Compartment> = Compartment.all.filter(place => place.is_tank()
 
 // Ballast can't mend a hold that's over full or below empty.
 pub data GrainDoesNotFit { row: Size }
+
+// This stage asks too much of a tank or a pump, so no proposal may have it, but it's too early to
+// be changed.
+pub data EarlierBallastIsImpossible { row: Size }
 
 // Routes are compared by these fields in order, and less is better.
 data Cost {
@@ -180,8 +186,15 @@ fn search(planned: Plan, is_cargo_exact: Bool, step: Int) -> Plan {
 
 // Returns the plan with the ballast that fails the fewest stages, then passes the limits by least,
 // then leaves the least aboard if the cargo is exact, and then changes the fewest tons. The loader
-// is taken to keep up. It may be the same plan.
-pub fn propose(current: Plan, wanted: Job, step: Int = step_tons) -> Plan {
+// is taken to keep up. It may be the same plan. The stages before `first_stage` stay as they are.
+pub fn propose(
+  current: Plan,
+  wanted: Job,
+  first_stage: StageNumber = 1,
+  step: Int = step_tons,
+) -> Plan {
+  require first_stage - 1 <= current.stages.size
+  claim if succeeds { is_same_before(first_stage, result, current) }
   claim if succeeds { is_sound_ballast(result, current) }
   claim if succeeds {
     every contents in result.contents_by_row() { tanks_fit(contents) }
@@ -193,7 +206,7 @@ pub fn propose(current: Plan, wanted: Job, step: Int = step_tons) -> Plan {
     succeeds and result == current
   }
 
-  claim succeeds == grain_fits(current)
+  claim succeeds == (grain_fits(current) and is_possible_through(current, first_stage - 1))
 
   totals = Totals.new(current)
   is_cargo_exact = totals.cargo == wanted.cargo
@@ -210,7 +223,18 @@ pub fn propose(current: Plan, wanted: Job, step: Int = step_tons) -> Plan {
   }
 
   proof pumping.a_plan_that_fits_has_grain_that_does(planned)
-  found = search(planned, is_cargo_exact, step)
+  kept = first_stage - 1
+  for at in 0..kept {
+    if planned.stages[at] != current.stages[at] { fail EarlierBallastIsImpossible { row: at + 1 } }
+  }
+
+  // The remaining stages are a plan of their own, which starts with what the others leave aboard.
+  rest = Plan { start: planned.contents_by_row()[kept], stages: planned.stages[kept..] }
+  found = Plan {
+    start: current.start,
+    stages: current.stages[..kept] + search(rest, is_cargo_exact, step).stages,
+  }
+
   prove every at, stage in found.stages { has_same_grain_and_hours(stage, current.stages[at]) }
   possible = pumping.as_far_as_possible(found)
   if possible != found { panic("the search keeps within the tanks and pumps") }

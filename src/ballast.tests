@@ -147,7 +147,7 @@ test "no ballast on the grid does better than the proposal" (sketches: [Sketch; 
   for edit stage in wanted.stages { stage.hours = stage.hours.round_up(5) }
 
   wanted = pumping.as_far_as_possible(wanted)
-  (failed, tons) = score(propose(wanted, unmet_job, coarse_step), wanted)
+  (failed, tons) = score(propose(wanted, unmet_job, step: coarse_step), wanted)
   (fewest_failed, fewest_tons) = best_score(wanted)
   expect failed == fewest_failed
   expect failed > 0 or tons == fewest_tons
@@ -259,15 +259,21 @@ fn levels_within_reach(level: Int, from: Int, capacity: Int, reach: Int) -> List
 }
 
 // A plain model, which tries every move of all three pumps from every load that can be reached.
-fn best_rank(wanted: Plan, is_cargo_exact: Bool) -> Rank {
+// Before `first_stage`, the only move is the one that was entered.
+fn best_rank(wanted: Plan, is_cargo_exact: Bool, first_stage: Int = 1) -> Rank {
   min(
-    best_rank_from(wanted, is_cargo_exact, row => row),
-    best_rank_from(wanted, is_cargo_exact, _ => 0),
+    best_rank_from(wanted, is_cargo_exact, first_stage, row => row),
+    best_rank_from(wanted, is_cargo_exact, first_stage, row => min(row, first_stage - 1)),
   )
 }
 
 // Each row's steps are counted from the levels at the row that `anchor_of` gives.
-fn best_rank_from(wanted: Plan, is_cargo_exact: Bool, anchor_of: fn(Int) -> Int) -> Rank {
+fn best_rank_from(
+  wanted: Plan,
+  is_cargo_exact: Bool,
+  first_stage: Int,
+  anchor_of: fn(Int) -> Int,
+) -> Rank {
   var reached = Map<Contents, Rank>.of_pairs([(wanted.start, (0, 0, 0, 0))])
   for at, stage in wanted.stages {
     planned = wanted.contents_by_row()[at + 1]
@@ -281,6 +287,7 @@ fn best_rank_from(wanted: Plan, is_cargo_exact: Bool, anchor_of: fn(Int) -> Int)
         for mid in mids {
           for fore in fores {
             after = [planned[0], planned[1], planned[2], planned[3], planned[4], aft, mid, fore]
+            if at + 1 < first_stage and after != planned { continue }
             var rank = copy so_far
             for tank in 5..8 {
               rank.3 += (after[tank] - before[tank] - stage.moves[tank]).abs()
@@ -365,4 +372,50 @@ test "whatever ballast was entered, a proposal does as well as pumps that run fl
   }
 
   expect flagged(propose(entered, unmet_job)).size <= flagged(known).size
+}
+
+test "from a later stage on, no ballast in steps of 100 t ranks above the proposal" (
+  water: Water,
+  pours: [Pour; 3],
+) {
+  set_time_limit(120s)
+  wanted = plan_near_limits(water, pours, 1)
+  (first_stage, is_exact) = (each(2, 3), each(false, true))
+  proposal = propose(wanted, job_for(wanted, is_exact), first_stage)
+  expect proposal.stages[..first_stage - 1] == wanted.stages[..first_stage - 1]
+  expect rank_of(proposal, wanted, is_exact) == best_rank(wanted, is_exact, first_stage)
+}
+
+test "a pump can run flat out from the odd level that the earlier stages leave" {
+  odd = Plan {
+    start: [3000, 3000, 3000, 3000, 3000, 1000, 2000, 1000],
+    stages: [
+      Stage { hours: 1, moves: [0, 0, 0, 0, 0, -37, -37, -37] },
+      Stage { hours: 1, moves: [0, 0, 0, 0, 0, -11, -11, -11] },
+    ],
+  }
+
+  expect propose(odd, job_for(odd, true), 2).stages.map(stage => stage.moves)
+    == [[0, 0, 0, 0, 0, -37, -37, -37], [0, 0, 0, 0, 0, -300, -400, -300]]
+}
+
+test "impossible ballast is corrected where a proposal begins, and refused before that" {
+  // Stage 2 overfills a tank, overdraws one or outruns a pump, and stage 3 puts the level back.
+  (tank, tons) = each((5, 1), (6, -1), (7, 301), (7, -301))
+  var careless = Plan {
+    start: [3000, 3000, 3000, 3000, 3000, 2500, 0, 1000],
+    stages: [Stage {}, Stage { hours: 1 }, Stage {}, Stage {}],
+  }
+
+  careless.stages[1].moves[tank] = tons
+  careless.stages[2].moves[tank] = -tons
+  expect propose(careless, unmet_job, 2).stages[1].moves[tank] == tons - tons.sign()
+  expect propose(careless, unmet_job, each(3, 4)) fails EarlierBallastIsImpossible { row: 2 }
+}
+
+test "grain that doesn't fit is refused, wherever a proposal begins" {
+  (pour, unload) =
+    (Stage { moves: [6001, 0, 0, 0, 0, 0, 0, 0] }, Stage { moves: [-1, 0, 0, 0, 0, 0, 0, 0] })
+  overfilled = Plan { stages: [Stage {}, Stage {}, pour, unload, Stage {}] }
+  expect propose(overfilled, unmet_job, each(2..=5)) fails GrainDoesNotFit { row: 3 }
 }

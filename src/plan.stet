@@ -12,6 +12,14 @@ pub data Stage { hours: Hours = 6, moves: [Move; compartment_count] = [0; compar
 
 pub data Plan { start: Load = no_load, stages: List<Stage> = [] }
 
+// Stages are numbered from 1, as in the table.
+pub type StageNumber = Int where it >= 1
+
+// The two plans have the same start, and the same stages before this one.
+pub spec fn is_same_before(stage: StageNumber, a: Plan, b: Plan) -> Bool {
+  a.start == b.start and every at in 0..stage - 1 { a.stages.get(at) == b.stages.get(at) }
+}
+
 pub spec fn added(stages: [Stage], at: Int) -> Int {
   stages.sum(stage => max(stage.moves.get(at) else 0, 0))
 }

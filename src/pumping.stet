@@ -60,6 +60,15 @@ pub spec fn is_sound_ballast(proposal: Plan, own: Plan) -> Bool {
     }
 }
 
+// The tanks and pumps can manage this many of the plan's stages, as they were entered.
+pub spec fn is_possible_through(plan: Plan, count: Int) -> Bool {
+  every at, stage in plan.stages {
+    if at < count {
+      pumps_keep_up(stage) and tanks_fit_after(plan.start, plan.stages[..at + 1])
+    }
+  }
+}
+
 pub proof fn a_safe_plan_is_sound(plan: Plan) {
   require every contents in plan.contents_by_row() { tanks_fit(contents) }
   require every stage in plan.stages { pumps_keep_up(stage) }
