@@ -3,7 +3,7 @@ import ./ballast
 import ./job { Job }
 import ./limits
 import ./loader { works_several_holds }
-import ./plan { Hours, Move, Plan, Stage }
+import ./plan { Hours, Move, Plan, Stage, StageNumber, is_same_before }
 import ./practice { exercises }
 import ./pumping { is_sound_ballast }
 import ./ship { Compartment, Contents, Load, compartment_count }
@@ -126,10 +126,13 @@ fn Sheet.set_shortest_hours(edit self) {
   }
 }
 
+// A plan with other ballast, from this stage on.
+pub data Proposal { plan: Plan, first_stage: StageNumber }
+
 pub type Mode =
   | browsing
-  | typing(Text)     // what has been typed into the selected cell, and isn't in the plan yet
-  | reviewing(Plan)  // a ballast proposal, which is shown in place of the plan
+  | typing(Text)         // what has been typed into the selected cell, and isn't in the plan yet
+  | reviewing(Proposal)  // which is shown in place of the plan
   | reading_help
   | confirming_quit
 
@@ -143,9 +146,13 @@ pub type App {
 }
   // What's under review is the proposal for the plan as it now stands.
   claim if @mode is :reviewing(proposal) {
-    ballast.propose(@sheet.plan, @sheet.job()) returns made and proposal == made
+    ballast.propose(@sheet.plan, @sheet.job(), proposal.first_stage) returns made
+      and proposal.plan == made
   }
-  claim if @mode is :reviewing(proposal) { is_sound_ballast(proposal, @sheet.plan) }
+  claim if @mode is :reviewing(proposal) { is_sound_ballast(proposal.plan, @sheet.plan) }
+  claim if @mode is :reviewing(proposal) {
+    is_same_before(proposal.first_stage, proposal.plan, @sheet.plan)
+  }
   // Until that's accepted or dropped, nothing else changes the plan.
   claim every method except [accept_proposal] {
     if old @mode is :reviewing(_) { @sheet.plan == old @sheet.plan }
@@ -319,14 +326,17 @@ pub fn App.next_exercise(edit self) {
   }
 }
 
-pub fn App.propose_ballast(edit self) {
-  claim @sheet == old @sheet
-  claim if ballast.propose(@sheet.plan, @sheet.job()) returns made and made != @sheet.plan {
-    @mode == :reviewing(made)
+pub fn App.propose_ballast(edit self, first_stage: StageNumber = 1) {
+  claim @sheet == old @sheet and @history == old @history
+  claim if ballast.propose(@sheet.plan, @sheet.job(), first_stage) returns made
+      and made != @sheet.plan {
+    @mode == :reviewing(Proposal { plan: made, first_stage })
+  } else {
+    @mode == old @mode
   }
 
   rows = limits.conditions(@sheet.plan)
-  proposal = ballast.propose(@sheet.plan, @sheet.job()) catch obstacle {
+  proposal = ballast.propose(@sheet.plan, @sheet.job(), first_stage) catch obstacle {
     reason = match obstacle {
       ballast.GrainDoesNotFit { row } => "the grain doesn't fit at {words.row_list([row])}"
       ballast.EarlierBallastIsImpossible { row } =>
@@ -338,12 +348,30 @@ pub fn App.propose_ballast(edit self) {
   }
 
   if proposal != @sheet.plan {
-    @mode = :reviewing(proposal)
-  } else if limits.flagged_rows(rows).is_empty() {
-    @notice = "The plan passes as it is."
+    @mode = :reviewing(Proposal { plan: proposal, first_stage })
   } else {
-    @notice = "No better ballast was found.{words.loader_warning(rows)}{words.advice(rows)}"
+    @notice = words.no_proposal(rows, first_stage)
   }
+}
+
+pub fn App.propose_ballast_from_selection(edit self) {
+  claim @sheet == old @sheet and @history == old @history
+  claim if ballast.propose(@sheet.plan, @sheet.job(), max(@sheet.row, 1)) returns made
+      and made != @sheet.plan {
+    @mode == :reviewing(Proposal { plan: made, first_stage: max(@sheet.row, 1) })
+  } else {
+    @mode == old @mode
+  }
+
+  // The start and the stages above the selection are shown as entered, and Enter takes what's
+  // shown.
+  claim if old @mode is not :reviewing(_) {
+    @shown_sheet().plan.start == @sheet.plan.start and every row in 1..@sheet.row {
+      @shown_sheet().plan.stages.get(row - 1) == @sheet.plan.stages.get(row - 1)
+    }
+  }
+
+  @propose_ballast(max(@sheet.row, 1))
 }
 
 pub fn App.accept_proposal(edit self) {
@@ -351,12 +379,12 @@ pub fn App.accept_proposal(edit self) {
   claim if old @mode is :reviewing(_) { is_sound_ballast(@sheet.plan, old @sheet.plan) }
 
   :reviewing(proposal) = replace(edit @mode, :browsing) else return
-  _ = @change((edit sheet) => sheet.plan = proposal)
+  _ = @change((edit sheet) => sheet.plan = proposal.plan)
 }
 
 // The sheet, with a proposal in place of its plan while there is one.
 pub fn App.shown_sheet(self) -> Sheet {
-  if @mode is :reviewing(proposal) { Sheet { ..@sheet, plan: proposal } } else { @sheet }
+  if @mode is :reviewing(proposal) { Sheet { ..@sheet, plan: proposal.plan } } else { @sheet }
 }
 
 // Moving finishes an entry, as in a spreadsheet. The selection stops at the table's edges.

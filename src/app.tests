@@ -2,7 +2,7 @@ test "nothing changes the plan under a proposal, even if a key were given to it"
   var app = App.new()
   app.add_stage()
   app.propose_ballast()
-  (own, proposed) = (app.sheet.plan, app.shown_sheet().plan)
+  (own, proposed) = (app.sheet.plan, Proposal { plan: app.shown_sheet().plan, first_stage: 1 })
   match each(0..7) {
     0 => app.clear_cell()
     1 => app.add_stage()

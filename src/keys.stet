@@ -116,6 +116,7 @@ pub fn quit_without_asking() {
 fn while_browsing(edit app: App) {
   if ui.is_pressed(:delete) or ui.is_pressed(:backspace) { app.clear_cell() }
   if is_letter_pressed('b', 'β', "ballast") { app.propose_ballast() }
+  if is_letter_pressed('f', 'φ', "") { app.propose_ballast_from_selection() }
   if is_letter_pressed('t', 'τ', "hours") { app.set_shortest_hours() }
   if is_letter_pressed('a', 'α', "add stage") { app.add_stage() }
   if is_letter_pressed('x', 'χ', "remove") { app.remove_stage() }
@@ -136,9 +137,12 @@ pub fn handle(edit app: App) {
       app.mode is :browsing and App.accept_proposal never called
     } else {
       app.sheet.plan
-        == if ui.is_pressed(:enter) returned true { proposal } else { old app.sheet.plan }
+        == if ui.is_pressed(:enter) returned true { proposal.plan } else { old app.sheet.plan }
     }
   }
+
+  // No key puts another proposal in its place.
+  claim if old app.mode is :reviewing(_) and app.mode is :reviewing(_) { app.mode == old app.mode }
 
   // Esc ends a proposal, so there's nothing left for a later Enter to accept.
   claim if old app.mode is :reviewing(_) and ui.is_pressed(:escape) returned true {

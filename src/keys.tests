@@ -279,7 +279,7 @@ type Printable = Char where not it.is_unsafe_to_print()
 type Stroke = digit(Digit) | key(Printable) | paste(Digit) | paste_other(Printable)
 
 // The keys that do something else when no entry has been begun, in both alphabets.
-const commands = "btaxnuq[]?βταχνθ;"
+const commands = "bftaxnuq[]?βφταχνθ;"
 
 test "a cell is set only to the number that all of the typing spells" (strokes: List<Stroke>) {
   var keys = "", typed = ""

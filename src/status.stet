@@ -1,6 +1,6 @@
 // The sentences under the table.
 import extra/tui { Run, Style }
-import ./app { App, Sheet, compartment_in }
+import ./app { App, Proposal, Sheet, compartment_in }
 import ./limits { Condition, pump_limit }
 import ./plan { Plan }
 import ./ship { Compartment }
@@ -25,16 +25,18 @@ pub fn runs(app: App, conditions: [Condition]) -> List<Run> {
   }
 }
 
-fn proposal_summary(sheet: Sheet, proposal: Plan, conditions: [Condition]) -> List<Run> {
+fn proposal_summary(sheet: Sheet, proposal: Proposal, conditions: [Condition]) -> List<Run> {
+  changes = "changes marked *{words.from_stage(proposal.first_stage)}"
   outcome = if limits.flagged_rows(conditions).is_empty() {
-    "With the changes marked *, the plan passes."
+    "With the {changes}, the plan passes."
   } else {
-    "The changes marked * aren't enough.{words.loader_warning(conditions)}{words.advice(conditions)}"
+    "The {changes} aren't enough.{words.loader_warning(conditions)}"
+      + words.advice(conditions, proposal.first_stage)
   }
 
   [
     Run { text: outcome, style: Style { color: :magenta, bold: true } },
-    Run { text: replaced_entries(sheet, proposal) },
+    Run { text: replaced_entries(sheet, proposal.plan) },
   ]
 }
 

@@ -3,7 +3,7 @@
 import ./hull { Depths, depth_units_per_cm, to_cm }
 import ./job { Job, Totals }
 import ./limits { Condition, End, Problem, max_bending, max_depth_cm, pump_limit }
-import ./plan { Plan }
+import ./plan { Plan, StageNumber }
 
 pub fn meters(cm: Int) -> Text { "{cm / 100}.{(cm % 100).zero_pad(2)}" }
 
@@ -79,14 +79,37 @@ pub fn loader_warning(conditions: [Condition]) -> Text {
   " The loader fails {row_list(rows)}, and ballast can't mend that."
 }
 
-// A sentence to follow another, on what to try for any problems other than the loader's.
-pub fn advice(conditions: [Condition]) -> Str {
-  if not conditions[0].passes() {
-    " The starting load is yours to correct."
-  } else if conditions.any(row => row.problems.any(found => not found.is_with_loader())) {
-    " Try another order of holds, smaller pours or more hours."
+// Sentences to follow another, on any problems other than the loader's that ballast from this stage
+// on hasn't mended.
+pub fn advice(conditions: [Condition], first_stage: StageNumber) -> Text {
+  if not conditions[0].passes() { return " The starting load is yours to correct." }
+
+  unmended = limits.flagged_rows(conditions)
+    .filter(row => conditions[row].problems.any(found => not found.is_with_loader()))
+  earlier = unmended.filter(row => row < first_stage)
+  var sentences = ""
+  if not earlier.is_empty() { sentences.add(" It's too late to mend {row_list(earlier)}.") }
+  if unmended.any(row => row >= first_stage) {
+    sentences.add(" Try another order of holds, smaller pours or more hours.")
+  }
+
+  sentences
+}
+
+// Words to go in a sentence about a proposal, unless that's for the whole plan.
+pub fn from_stage(first_stage: StageNumber) -> Text {
+  if first_stage == 1 { "" } else { " from stage {first_stage} on" }
+}
+
+// The answer when the best ballast from this stage on is the trainee's own.
+pub fn no_proposal(conditions: [Condition], first_stage: StageNumber) -> Text {
+  nothing_better = "No better ballast was found{from_stage(first_stage)}."
+  if not limits.flagged_rows(conditions).is_empty() {
+    "{nothing_better}{loader_warning(conditions)}{advice(conditions, first_stage)}"
+  } else if first_stage == 1 {
+    "The plan passes as it is."
   } else {
-    ""
+    "The plan passes as it is. {nothing_better}"
   }
 }
 
