@@ -84,7 +84,7 @@ type Action =
   | shortest_hours
   | next_plan
   | undo
-  | propose(accepts: Bool)
+  | propose(accepts: Bool, is_from_selection: Bool)
 
 fn keys_for(action: Action) -> Text {
   match action {
@@ -102,7 +102,7 @@ fn keys_for(action: Action) -> Text {
     :shortest_hours => "t"
     :next_plan => "n"
     :undo => "u"
-    :propose(_) => "b"
+    :propose(_, is_from_selection) => if is_from_selection { "f" } else { "b" }
   }
 }
 
@@ -126,7 +126,7 @@ fn Paper.apply(edit self, action: Action) {
     :later => @swap_grain(@row + 1)
     :shortest_hours => @count_hours()
     :next_plan => self = Paper.new((@exercise + 1) % 4)
-    :type_and_cancel(_) | :undo | :propose(_) => {}
+    :type_and_cancel(_) | :undo | :propose(_, _) => {}
   }
 }
 
@@ -210,14 +210,16 @@ fn play(actions: [Action]) {
     before = paper
     paper.apply(action)
     var screen = screen_after(edit session, edit app, keys_for(action))
-    if action is :propose(accepts) and screen.lines()[0].contains("Proposal") {
+    if action is :propose(accepts, is_from_selection) and screen.lines()[0].contains("Proposal") {
       proposed = paper.with_ballast_from(screen)
       expect_shown(proposed, screen, screen.lines()[0], paper.row)
       expect_printed(paper, app)
+      if is_from_selection { expect proposed.rows[..paper.row] == paper.rows[..paper.row] }
+      expect screen.contains(" from stage {paper.row} on") == (is_from_selection and paper.row > 1)
 
       // The keys that edit are pressed too, and have to do nothing.
       answer = if accepts { "\r" } else { "\x1b" }
-      screen = screen_after(edit session, edit app, "7ax[]tnu\x1b[3~{answer}")
+      screen = screen_after(edit session, edit app, "7ax[]tnubf\x1b[3~{answer}")
       if accepts { paper = proposed }
     }
 
@@ -252,8 +254,10 @@ test "they match through every kind of edit, and back" {
     :next_plan,
     :go(1, 6),
     :enter(-437),
-    :propose(false),
-    :propose(true),
+    :propose(false, true),
+    :propose(true, true),
+    :propose(false, false),
+    :propose(true, false),
     :shortest_hours,
     :shortest_hours,
     :add,
