@@ -7,12 +7,21 @@ import ./loader
 import ./ship { Compartment, beam, empty_ship, length }
 import ./words { meters }
 
-const key_guide = """
-    arrows     choose a cell            b      propose ballast for the whole plan
-    0-9 + -    type tons or hours       t      give every stage its fewest hours
-    Enter Esc  set the cell, or cancel  a x    add a stage below, remove this one
-    Delete     clear the cell           [ ]    load this grain earlier, or later
-    Home End   the start, last stage    n u q  next practice plan, undo, quit
+const cell_keys = """
+    arrows     choose a cell
+    0-9 + -    type tons or hours
+    Enter Esc  set the cell, or cancel
+    Delete     clear the cell
+    Home End   the start, last stage
+    """
+
+const plan_keys = """
+    b      propose ballast for the whole plan
+    f      propose ballast from this stage on
+    t      give every stage its fewest hours
+    a x    add a stage below, remove this one
+    [ ]    load this grain earlier, or later
+    n u q  next practice plan, undo, quit
     """
 
 fn heading(title: Str) { ui.label(title, style: Style { bold: true, color: :cyan }) }
@@ -54,14 +63,25 @@ fn the_job(wanted: Job) {
   ui.label("To be ready to sail, the plan must also pass, and end with every tank empty.")
 }
 
+// The second column begins beside the heading, since the smallest window has no row to spare.
+fn the_keys() {
+  ui.row(() => {
+    ui.column(width: :fixed(36), () => {
+      heading("Keys")
+      for line in cell_keys.lines() { ui.label(line) }
+    })
+
+    ui.column(() => {
+      for line in plan_keys.lines() { ui.label(line) }
+    })
+  })
+}
+
 pub fn show(wanted: Job) {
   ui.column(height: :fill, gap: 1, () => {
     ui.column(the_ship)
     ui.column(the_limits)
     ui.column(() => the_job(wanted))
-    ui.column(() => {
-      heading("Keys")
-      for line in key_guide.lines() { ui.label(line) }
-    })
+    the_keys()
   })
 }

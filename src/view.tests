@@ -313,6 +313,20 @@ test "the help gives the loader, this plan's job and t" {
     and screen_after("nnn?").contains("18000 t within 11 h")
 }
 
+test "the help gives f, and every other key in full" {
+  lines = frame_after("5f\r{escape}?").text().lines()
+  expect lines[0] == "The ship and the loader"
+    and lines[17..] == [
+      "Keys                                b      propose ballast for the whole plan",
+      "arrows     choose a cell            f      propose ballast from this stage on",
+      "0-9 + -    type tons or hours       t      give every stage its fewest hours",
+      "Enter Esc  set the cell, or cancel  a x    add a stage below, remove this one",
+      "Delete     clear the cell           [ ]    load this grain earlier, or later",
+      "Home End   the start, last stage    n u q  next practice plan, undo, quit",
+      "escape back",
+    ]
+}
+
 test "q asks before it quits, and names the keys that answer" {
   screen = screen_after(each("q", ";", "q200\rq"))
   expect screen.ends_with("Quit? Nothing is saved. y quit n go back escape go back")
