@@ -110,6 +110,9 @@ pub proof fn same_grain_fits_alike(a: Plan, b: Plan) {
 pub fn as_far_as_possible(wanted: Plan) -> Plan {
   claim is_sound_ballast(result, wanted)
   claim every contents in result.contents_by_row() { tanks_fit(contents) }
+  claim every at, stage in result.stages {
+    if is_possible_through(wanted, at + 1) { stage == wanted.stages[at] }
+  }
 
   var stages = List<Stage>(), contents: Contents = wanted.start
   for stage in wanted.stages {
@@ -118,8 +121,18 @@ pub fn as_far_as_possible(wanted: Plan) -> Plan {
     }
 
     invariant every row in 0..=stages.size { tanks_fit_after(wanted.start, stages[..row]) }
+    invariant if is_possible_through(wanted, stages.size) { stages == wanted.stages[..stages.size] }
+    invariant every at, done in stages {
+      if is_possible_through(wanted, at + 1) { done == wanted.stages[at] }
+    }
 
     possible = possible_stage(contents, stage)
+    prove if is_possible_through(wanted, stages.size + 1) { possible == stage } by {
+      prove is_possible_through(wanted, stages.size)
+      prove wanted.stages[..stages.size + 1] == stages + [stage]
+      prove pumps_keep_up(stage) and tanks_fit_after(wanted.start, stages + [stage])
+    }
+
     contents = possible.applied_to(contents)
     stages.push(possible)
   }
