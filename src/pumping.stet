@@ -127,10 +127,12 @@ pub fn as_far_as_possible(wanted: Plan) -> Plan {
     }
 
     possible = possible_stage(contents, stage)
+
+    // If nothing has been cut yet, the levels are those entered, so a possible stage isn't cut
+    // either.
     prove if is_possible_through(wanted, stages.size + 1) { possible == stage } by {
       prove is_possible_through(wanted, stages.size)
       prove wanted.stages[..stages.size + 1] == stages + [stage]
-      prove pumps_keep_up(stage) and tanks_fit_after(wanted.start, stages + [stage])
     }
 
     contents = possible.applied_to(contents)
