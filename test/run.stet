@@ -37,6 +37,10 @@ fn main() {
   wait_for(terminal, edit screen, "time 314 of 19 h: NOT READY")
   terminal.add("u".bytes)
   wait_for(terminal, edit screen, "time 1800 of 19 h: NOT READY")
+  terminal.add("\x1b[H\x1b[B\x1b[Bf".bytes)
+  wait_for(terminal, edit screen, "from stage 2 on, the plan passes")
+  terminal.add("\x1b".bytes)
+  wait_for(terminal, edit screen, "b ballast")
   terminal.add("b".bytes)
   wait_for(terminal, edit screen, "Proposal PASSES")
   terminal.add("\r".bytes)
