@@ -60,9 +60,10 @@
 - `f` ranks only the selected stage and those after it, and its starting levels are those that the
   earlier stages leave. The whole plan decides whether the cargo is exact. On the start or stage 1
   it's just `b`, in its words too.
-- `f` says where it begins, and names the earlier stages that break a depth or bending limit as too
-  late to mend. It suggests other grain or hours only if one of the remaining stages breaks a limit.
-  As with `b`, the trainee's own figures after that sentence follow the selection.
+- After a search, `f` names the earlier stages that break a depth or bending limit as too late to
+  mend, and suggests other grain or hours only if a remaining stage breaks one. If the start fails,
+  it says to correct that instead, as `b` does.
+- Under a proposal, the sentence that recalls the trainee's own figures follows the selection.
 - A proposal ranks as if the loader kept up. Whatever else `b` or `f` answers, it names the stages of
   the whole plan that the loader fails, and says that ballast can't mend that.
 - A stage's excess is in thousandths of each limit that it breaks, rounded up and added together.

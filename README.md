@@ -53,6 +53,12 @@ says READY TO SAIL when the plan passes, the cargo is exact, every tank ends emp
 within what's allowed. Once the cargo is exact, a proposal also leaves as little ballast as it can,
 so a plan that passes may get one too.
 
+Once loading has begun, the first stages are history. `f` proposes ballast for the selected stage and
+those after it, and leaves the earlier ones as entered. To try it, press `n`, `t`, Down and `f` from a
+fresh start. The verdict and the job's line are still those of the whole plan, so an earlier stage
+that breaks a depth or bending limit still fails. If one overfills or overdraws a tank, or outruns a
+pump, `f` names it and proposes nothing.
+
 A proposal tries tank levels in steps of 100 t. It may miss a plan that passes only between two
 steps, so ballast may still be enough when it suggests changing the grain or the hours.
 
@@ -64,7 +70,8 @@ steps, so ballast may still be enough when it suggests changing the grain or the
 | `a`, `x` | Add a stage below, or remove this one |
 | `[`, `]` | Load this stage's grain one stage earlier, or later |
 | `t` | Set every stage to the fewest hours that its loader and pumps need, which may lengthen it |
-| `b` | Propose ballast. Enter accepts it, and Esc keeps your plan. |
+| `b` | Propose ballast for the whole plan. Enter accepts it, and Esc keeps your plan. |
+| `f` | Propose ballast from this stage on. On the start or stage 1, it's the same as `b`. |
 | `n` | Go to the next practice plan |
 | `u` | Undo |
 | `?` | Show the ship's figures, the loader, the limits, the job and the keys |
@@ -108,13 +115,16 @@ finishes, and not that the program can't crash.
   nothing to undo if nothing changed.
 - **Proposals.** One never overfills a tank, takes out water that isn't there or outruns a pump,
   because that's checked on every call. It leaves the grain, the hours and the starting load alone.
-  Asking is refused only if the grain doesn't fit, and a plan that passes is left as it is, unless
-  its cargo is exact and it ends with ballast aboard. The search's measure of a load is zero exactly
-  when that load wouldn't be flagged.
+  Asking is refused exactly when the grain doesn't fit, or a stage before the proposal's first asks
+  too much of a tank or a pump. A plan that passes is left as it is, unless its cargo is exact and it
+  ends with ballast aboard. The search's measure of a load is zero exactly when that load wouldn't be
+  flagged.
+- **From this stage on.** Such a proposal begins at the stage that was selected when it was asked
+  for, and leaves the start and every earlier stage exactly as entered.
 - **Accepting.** Asking for a proposal doesn't change the plan, and a proposal that differs from it
-  goes under review. What's under review is the proposal for the plan as it stands. Meanwhile only
-  Enter changes the plan, and it changes it to that proposal. Esc ends the review, and then there's
-  nothing to accept.
+  goes under review. What's under review is the proposal for the plan as it stands. Meanwhile no key
+  changes the proposal or where it begins. Only Enter changes the plan, and it changes it to that
+  proposal. Esc ends the review, and then there's nothing to accept.
 - **Quitting.** The table's keys quit only once it has asked, and then exactly when the answer is
   `y` (or `υ`). Asking and going back leave the plan, the selected cell and undo as they were.
 
@@ -123,9 +133,11 @@ finishes, and not that the program can't crash.
   ballast: in steps of 100 t with odd tons near the limits, over one long stage or two short ones,
   and in steps of 500 t over two long ones. It's also compared with pumps that run flat out.
   The comparisons in steps of 100 t are made both with exact cargo and without. So it's only tested
-  that a passing plan's proposal still passes, and leaves less ballast.
+  that a passing plan's proposal still passes, and leaves less ballast. A proposal from a later stage
+  on is compared in the same way, over the last one or two of three short stages.
 - Which job each practice plan has, the figures in its line, and that the line is always shown.
-- That `t` names the first stage with several holds, and `b` the stages that the loader fails.
+- That `t` names the first stage with several holds, and `b` and `f` the stages that the loader fails.
+- That `f` is the key that asks for a proposal from the selected stage on, and what it says.
 - Which key makes which edit, and the figures in the table. Random edits, proposals and undos are
   made both on the screen and on a plain table, and every entry, total and verdict is compared, in
   the printout too.
@@ -141,5 +153,5 @@ finishes, and not that the program can't crash.
 
 Depths and bending are also compared with a model that floats the hull slice by slice.
 
-A proposal takes about 25 ms for each stage, or twice that if a ballast entry isn't in whole
-hundreds.
+A proposal takes about 25 ms for each stage that it covers, or twice that if a ballast entry there
+isn't in whole hundreds.
