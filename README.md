@@ -87,14 +87,16 @@ such as F1 or Shift-Down, drops a proposal or an entry too.
 
 ## What's proved
 The proofs take the ship's figures in src/ship.stet as given. They say what's true when a step
-finishes, and not that the program can't crash.
+finishes, and not that the program can't crash. They cover what each action does, such as an edit or
+accepting a proposal. That each key works, and starts the right action, is only tested. Proofs about
+the screen or the printout stop at the text, before it reaches the terminal.
 
 - **Tons.** The tons in each compartment after any stage, and their total, equal the starting load,
   plus everything added, less everything removed.
 - **Edits.** An entry is accepted exactly when it's a whole number in its cell's range. It changes
   only that cell, to that number, and clearing a cell changes no other. Adding or removing a stage
-  leaves the others as they were. Moving grain swaps only the grain of two stages. Undo brings back
-  exactly the plan from before the last change.
+  leaves the others as they were. Moving grain swaps only the grain of two stages. Every change can be
+  undone: undo steps back through the earlier plans, exactly as they were.
 - **Depth.** For any load that fits, the sea water displaced weighs what the ship does and acts at
   the same place, and neither end leaves the water or goes under it.
 - **Bending.** It equals the textbook formula in src/statics.stet, is zero at both ends, and obeys
@@ -103,33 +105,34 @@ finishes, and not that the program can't crash.
 - **Passing.** A plan passes only if, at the start and after every stage, everything fits, both ends
   are within their depths, the bending is within its limit all along the hull, no stage works
   several holds, and the loader and the pumps keep up. Every stage that breaks one of those is
-  flagged, and none is that meets them all with 0.1 t·m of bending to spare.
-- **The verdict.** The title's verdict reads PASSES only if the plan given to the table passes, and
-  otherwise FAILS. The printout is of the trainee's own plan, never a proposal, and ends with that
-  plan's verdict. The proofs stop at that text, before it reaches the terminal.
+  flagged. A stage that meets them all, with 0.1 t·m of bending to spare, is never flagged. Depth and
+  bending aren't checked partway through a stage.
+- **The verdict.** The title reads PASSES if the plan in the table passes, and otherwise FAILS. The
+  printout is of the trainee's own plan, never a proposal, and ends with that plan's verdict.
 - **The job.** Its line ends in READY TO SAIL exactly when the plan passes, loads exactly its cargo,
   ends with every tank empty and keeps to its time, and otherwise in NOT READY. On the screen that's
-  the plan in the table, and in the printout the trainee's own. These proofs stop at the text too.
+  the plan in the table, and in the printout the trainee's own.
 - **Shortest hours.** Setting them changes nothing but the hours. The loader and the pumps then keep
   up, and no stage could be shorter. It changes nothing while a stage works several holds, and adds
   nothing to undo if nothing changed.
 - **Proposals.** One never overfills a tank, takes out water that isn't there or outruns a pump,
   because that's checked on every call. It leaves the grain, the hours and the starting load alone.
-  Asking is refused exactly when the grain doesn't fit, or a stage before the proposal's first asks
-  too much of a tank or a pump. A plan that passes is left as it is, unless its cargo is exact and it
-  ends with ballast aboard. The search's measure of a load is zero exactly when that load wouldn't be
-  flagged.
-- **From this stage on.** Such a proposal begins at the stage that was selected when it was asked
-  for, and leaves the start and every earlier stage exactly as entered.
-- **Accepting.** Asking for a proposal doesn't change the plan, and a proposal that differs from it
-  goes under review. What's under review is the proposal for the plan as it stands. Meanwhile no key
-  changes the proposal or where it begins. Only Enter changes the plan, and it changes it to that
-  proposal. Esc ends the review, and then there's nothing to accept.
-- **Quitting.** The table's keys quit only once it has asked, and then exactly when the answer is
-  `y` (or `υ`). Asking and going back leave the plan, the selected cell and undo as they were.
+  A plan that passes is left as it is, unless its cargo is exact and it ends with ballast aboard.
+  The score that the search gives a load agrees with the table on whether it breaks a depth or
+  bending limit. That a proposal improves the plan is only tested.
+- **From this stage on.** A proposal from the selected stage on leaves the start and every earlier
+  stage exactly as entered.
+- **Refusals.** Asking for a proposal is refused in just two cases: the grain doesn't fit, or a stage
+  that has to stay as entered asks too much of a tank or a pump.
+- **Accepting.** Asking for a proposal doesn't change the plan. A proposal that differs from the plan
+  is offered, and is always for the plan as it stands. While it's offered, no key alters it or where
+  it begins, and no key but Enter changes the plan. Accepting puts exactly that proposal into the
+  plan. Declining leaves the plan alone, and then there's nothing to accept.
+- **Quitting.** The table's keys can quit only once it has asked, and no answer but `y` (or `υ`)
+  quits. Asking and going back leave the plan, the selected cell and undo as they were.
 
 ## What's only tested
-- That a proposal is the best on its grid. The search is compared with trying every choice of
+- That a proposal is the best of those that it tries. The search is compared with every choice of
   ballast: in steps of 100 t with odd tons near the limits, over one long stage or two short ones,
   and in steps of 500 t over two long ones. It's also compared with pumps that run flat out.
   The comparisons in steps of 100 t are made both with exact cargo and without. So it's only tested
@@ -137,13 +140,14 @@ finishes, and not that the program can't crash.
   on is compared in the same way, over the last one or two of three short stages.
 - Which job each practice plan has, the figures in its line, and that the line is always shown.
 - That `t` names the first stage with several holds, and `b` and `f` the stages that the loader fails.
+- That Enter accepts a proposal, and Esc declines it.
 - That `f` is the key that asks for a proposal from the selected stage on, and what it says.
 - Which key makes which edit, and the figures in the table. Random edits, proposals and undos are
   made both on the screen and on a plain table, and every entry, total and verdict is compared, in
   the printout too.
 - That everything typed or pasted reaches the entry, and that a window too small for the table takes
   no key but `q`.
-- That `q` brings up the question about quitting, and that only `y`, `n` and Esc answer it.
+- That `q` brings up the question about quitting, that `y` quits, and that only `n` and Esc go back.
   Ctrl-C, signals and `q` in a window that's too small end the program without asking.
 - That every reason why the selected stage fails can be read in full, from 80 by 24 up. An entry, a
   proposal or a message takes the reasons' place while it's there.
