@@ -48,3 +48,43 @@ README.md, NOTES.md or a test allows each of these, but a trainee could be misle
 README.md said it was proved that Enter accepts a proposal, Esc ends one and `y` quits. In a copy with
 those three keys disconnected, all 157 claims were still proved, since they only cover a key that the
 program asks for. The keys do work, and are tested. README.md is corrected in the next commit.
+
+## 2027-01-09, at 3b2d562
+**No bug was found.** This review looked where the one above didn't.
+
+### What was tried
+All of it was typed into the built program.
+- The pictures and sentences of 2251 rows from 300 random plans, in windows from 80 by 24 to 200 by
+  60, against a separate model. The depth labels, gauges, bending curve and its peak, trim, reasons,
+  footer and scrolling all agreed.
+- `f` on 600 random plans, most with odd tons, and 469 of them from stage 2 or later. By a separate
+  search, each answer was the best that NOTES.md's ranking allows, and the `*` marks were right.
+- `b` on all 180 orders of full holds, with `t` and without. It never made a stage break a limit that
+  had met them all, or made the worst bending worse while over the limit.
+- 521 changes across the practice plans, undone one at a time back to the opening plan.
+- About 2400 bursts of keys behind an Esc that declines a proposal, other terminals' codes for keys,
+  odd numbers, and pastes with control characters or up to 1 MB long.
+- Four signals and Ctrl-Z under a proposal, Ctrl-C and SIGTERM during a search of up to 300 stages,
+  closing the terminal, other values of TERM, NO_COLOR, and piping the program into itself.
+
+### For the owner to decide
+README.md, NOTES.md or a test allows each of these, or none of them rules it out. The worst is first.
+
+1. **A declined proposal can still be accepted, after one rare burst of keys.** On the opening plan,
+   send `b`, Esc, `[`, `500`, `u` and Enter with no pause. Stage 1 becomes Aft -200, Mid -900 and Fore
+   -1500. Esc `[` `500` `u` is how some terminals send one letter, so the Esc is lost. The owner has
+   accepted that for keys that the program knows, and it takes a stray `u` in a number. On 20 stages
+   it happened with keys 0.1 s apart, but not 0.15 s.
+2. **An arrow that a slow connection splits in two moves grain.** On the opening plan, select stage 2,
+   and send Down with 80 ms between its Esc and its `[B`. Stages 1 and 2 swap their grain, and "B"
+   begins an entry. Esc clears the "B", but the swap stays, with no message. 30 ms is read correctly.
+   README.md warns only of the reverse, where several keys are read as one.
+3. **A special key in the middle of a number drops its first part, with no message.** On the opening
+   plan, in stage 1's Mid, type `-`, Insert, `300` and Enter. The cell becomes +300. Typing 6000 and
+   then Shift-Tab, to go back a cell, loses the 6000. README.md says that such keys drop an entry.
+4. **Going round with `n` doesn't come back to the trainee's work, and there's no redo.** On "Your own
+   plan", enter 6000 and press `n` four times. "Your own plan" is blank, and the message offers `u`
+   for "the last one". It takes four to get the work back, and a fifth loses the entry for good.
+5. **At 80 by 24, the bending chart can't show which side of the limit a close stage is on.** The
+   opening plan's stage 4, at 107%, reaches the limit's line and no further, just as stage 1 does at
+   97% after `b`. The figures, the color and the table's `!` are right.
