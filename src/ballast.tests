@@ -241,18 +241,44 @@ fn rank_of_load(load: ship.Load) -> Rank {
   (if condition.passes() { 0 } else { 1 }, excess, 0, 0)
 }
 
+// What's aboard after the hour of changing holds, if stage `at` has one and a pump runs in it. The
+// tanks go from `before` to `after`, and each pump does all that it can in the other hours.
+fn judged_hour(wanted: Plan, at: Int, before: Contents, after: Contents) -> Contents? {
+  (last, stage) = (try wanted.stages.get(at - 1), wanted.stages[at])
+  hold = try stage.moves[..5].find_where(tons => tons != 0)
+  if stage.moves[..5].count(tons => tons != 0) > 1 { return none }
+  if last.moves[hold] != 0 or last.moves[..5].all(tons => tons == 0) { return none }
+
+  var contents = before
+  for tank, rate in [300, 400, 300] {
+    var left = after[5 + tank] - before[5 + tank]
+    for _ in 1..stage.hours { left -= left.clamp(-rate, rate) }
+    contents[5 + tank] += left
+  }
+
+  if contents == before { none } else { contents }
+}
+
+// That hour ranks like a stage of its own.
 fn rank_of(candidate: Plan, wanted: Plan, is_cargo_exact: Bool) -> Rank {
   left = candidate.contents_by_row()[candidate.stages.size][5..].sum()
   var rank: Rank = (0, 0, if is_cargo_exact { left } else { 0 }, score(candidate, wanted).1)
-  for contents in candidate.contents_by_row()[1..] { rank = plus(rank, rank_of_load(contents)) }
+  rows = candidate.contents_by_row()
+  for at in 0..candidate.stages.size {
+    rank = plus(rank, rank_of_load(rows[at + 1]))
+    if judged_hour(candidate, at, rows[at], rows[at + 1]) is some(contents) {
+      rank = plus(rank, rank_of_load(contents))
+    }
+  }
+
   rank
 }
 
 // The levels that NOTES.md says are tried, and that the pump can reach from this one.
-fn levels_within_reach(level: Int, from: Int, capacity: Int, reach: Int) -> List<Int> {
+fn levels_within_reach(level: Int, from: Int, capacity: Int, reach: Int, step: Int) -> List<Int> {
   var levels = List<Int>()
   for tons in max(level - reach, 0)..=min(level + reach, capacity) {
-    if tons == 0 or tons == capacity or (tons - from) % 100 == 0 { levels.push(tons) }
+    if tons == 0 or tons == capacity or (tons - from) % step == 0 { levels.push(tons) }
   }
 
   levels
@@ -260,10 +286,10 @@ fn levels_within_reach(level: Int, from: Int, capacity: Int, reach: Int) -> List
 
 // A plain model, which tries every move of all three pumps from every load that can be reached.
 // Before `first_stage`, the only move is the one that was entered.
-fn best_rank(wanted: Plan, is_cargo_exact: Bool, first_stage: Int = 1) -> Rank {
+fn best_rank(wanted: Plan, is_cargo_exact: Bool, first_stage: Int = 1, step: Int = 100) -> Rank {
   min(
-    best_rank_from(wanted, is_cargo_exact, first_stage, row => row),
-    best_rank_from(wanted, is_cargo_exact, first_stage, row => min(row, first_stage - 1)),
+    best_rank_from(wanted, is_cargo_exact, first_stage, step, row => row),
+    best_rank_from(wanted, is_cargo_exact, first_stage, step, row => min(row, first_stage - 1)),
   )
 }
 
@@ -272,17 +298,18 @@ fn best_rank_from(
   wanted: Plan,
   is_cargo_exact: Bool,
   first_stage: Int,
+  step: Int,
   anchor_of: fn(Int) -> Int,
 ) -> Rank {
   var reached = Map<Contents, Rank>.of_pairs([(wanted.start, (0, 0, 0, 0))])
   for at, stage in wanted.stages {
     planned = wanted.contents_by_row()[at + 1]
     from = wanted.contents_by_row()[anchor_of(at + 1)]
-    var next = Map<Contents, Rank>()
+    var next = Map<Contents, Rank>(), known = Map<Contents, Rank>()
     for before, so_far in reached {
-      afts = levels_within_reach(before[5], from[5], 2500, 300 * stage.hours)
-      mids = levels_within_reach(before[6], from[6], 4000, 400 * stage.hours)
-      fores = levels_within_reach(before[7], from[7], 2500, 300 * stage.hours)
+      afts = levels_within_reach(before[5], from[5], 2500, 300 * stage.hours, step)
+      mids = levels_within_reach(before[6], from[6], 4000, 400 * stage.hours, step)
+      fores = levels_within_reach(before[7], from[7], 2500, 300 * stage.hours, step)
       for aft in afts {
         for mid in mids {
           for fore in fores {
@@ -291,6 +318,10 @@ fn best_rank_from(
             var rank = copy so_far
             for tank in 5..8 {
               rank.3 += (after[tank] - before[tank] - stage.moves[tank]).abs()
+            }
+
+            if judged_hour(wanted, at, before, after) is some(contents) {
+              rank = plus(rank, known.get_or_insert_by(contents, () => rank_of_load(contents)))
             }
 
             if is_cargo_exact and at == wanted.stages.size - 1 { rank.2 = aft + mid + fore }
@@ -418,4 +449,63 @@ test "grain that doesn't fit is refused, wherever a proposal begins" {
     (Stage { moves: [6001, 0, 0, 0, 0, 0, 0, 0] }, Stage { moves: [-1, 0, 0, 0, 0, 0, 0, 0] })
   overfilled = Plan { stages: [Stage {}, Stage {}, pour, unload, Stage {}] }
   expect propose(overfilled, unmet_job, each(2..=5)) fails GrainDoesNotFit { row: 3 }
+}
+
+type Hold = Int where 0 <= it <= 4
+
+// A stage that brings one hold to this level.
+data Turn { hold: Hold, level: Grain, ballast: [Pumped; 3] }
+
+// The ship starts near a limit, so that what the pumps do while the loader changes holds matters.
+fn plan_of_turns(water: Water, opening: Pour, turns: [Turn], hours: [Hours]) -> Plan {
+  afloat: Contents = [3000, 3000, 3000, 3000, 3000, water.aft, water.mid, water.fore]
+  var drawn = Plan { start: near_a_limit(afloat, Pour { ..opening, beyond: 0 }) }
+  for at, turn in turns {
+    var stage = Stage { hours: hours[at] }
+    for tank in 0..3 { stage.moves[5 + tank] = turn.ballast[tank] * stage.hours }
+    stage.moves[turn.hold] = turn.level - drawn.contents_by_row()[at][turn.hold]
+    drawn.stages.push(stage)
+  }
+
+  pumping.as_far_as_possible(drawn)
+}
+
+type Brief = Int where 1 <= it <= 2
+
+test "no ballast in steps of 100 t ranks above the proposal, when the loader changes holds" (
+  water: Water,
+  opening: Pour,
+  turns: [Turn; 2],
+  hours: Brief,
+) {
+  set_time_limit(120s)
+  (first_stage, is_exact) = (each(1, 2), each(false, true))
+
+  // The model can afford a longer stage only if the one before it has no choices.
+  wanted = plan_of_turns(water, opening, turns, [1, if first_stage == 1 { 1 } else { hours }])
+  proposal = propose(wanted, job_for(wanted, is_exact), first_stage)
+  expect rank_of(proposal, wanted, is_exact) == best_rank(wanted, is_exact, first_stage)
+}
+
+// A stage that fills one of the holds that are still empty. The shorter ones outrun the loader.
+data Filling { choice: u8, hours_saved: Saved, ballast: [Pumped; 3] }
+
+type Saved = Int where 0 <= it <= 3
+
+test "nor in coarse steps, when full holds are poured against the clock" (
+  fillings: [Filling; 3],
+  is_exact: Bool,
+) {
+  set_time_limit(120s)
+  var drawn = Plan { start: [0, 0, 0, 0, 0, 2500, 4000, 2500] }, empty: List<Int> = [2, 4, 1, 3, 0]
+  for filling in fillings {
+    var stage = Stage { hours: 4 - filling.hours_saved }
+    stage.moves[empty.remove(filling.choice % empty.size)] = 6000
+    for tank in 0..3 { stage.moves[5 + tank] = filling.ballast[tank] - 500 }
+    drawn.stages.push(stage)
+  }
+
+  wanted = pumping.as_far_as_possible(drawn)
+  proposal = propose(wanted, job_for(wanted, is_exact), step: coarse_step)
+  expect rank_of(proposal, wanted, is_exact) == best_rank(wanted, is_exact, step: coarse_step)
 }

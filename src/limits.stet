@@ -1,6 +1,6 @@
 // The limits, and whether each stage of a plan meets them.
 import ./hull { Depths, depth_units_per_cm, moment_units_per_ton_meter }
-import ./loader { loader_keeps_up }
+import ./loader { begins_by_changing_holds, loader_keeps_up }
 import ./plan { Hours, Plan, Stage }
 import ./profile { Peak, Profile, peak_rounding }
 import ./ship { Compartment, Contents, Load, compartment_count }
@@ -70,6 +70,28 @@ pub spec fn pumps_keep_up(stage: Stage) -> Bool {
 pub spec fn is_workable(plan: Plan, row: Int) -> Bool {
   stage = plan.stages.get(row - 1) else return true
   pumps_keep_up(stage) and loader_keeps_up(plan.stages.get(row - 2), stage)
+}
+
+// What's aboard once the loader has changed holds, if this row begins with that hour. No grain has
+// moved, and each tank is as near to its old level as leaves its pump time to reach the new one.
+pub spec fn after_changing_holds(plan: Plan, row: Int) -> Contents? {
+  stage = try plan.stages.get(row - 1)
+  if not begins_by_changing_holds(plan.stages.get(row - 2), stage) { return none }
+  was = try plan.contents_by_row().get(row - 1)
+  [
+    was[0],
+    was[1],
+    was[2],
+    was[3],
+    was[4],
+    nearest_to(was[5], was[5] + stage.moves[5], 300 * (stage.hours - 1)),
+    nearest_to(was[6], was[6] + stage.moves[6], 400 * (stage.hours - 1)),
+    nearest_to(was[7], was[7] + stage.moves[7], 300 * (stage.hours - 1)),
+  ]
+}
+
+spec fn nearest_to(level: Int, goal: Int, reach: Int) -> Int {
+  min(max(level, goal - reach), goal + reach)
 }
 
 // The most that a tank's pump moves in this time, in or out. It's none for a hold.
@@ -200,6 +222,12 @@ pub fn passes(plan: Plan) -> Bool {
     is_pumpable and is_loadable and every contents in plan.contents_by_row() { is_safe(contents) }
   }
 
+  claim if result {
+    every row in 1..=plan.stages.size {
+      if after_changing_holds(plan, row) is some(contents) { is_safe(contents) }
+    }
+  }
+
   claim if is_pumpable
       and is_loadable
       and (every contents in plan.contents_by_row() { is_clearly_safe(contents) }) {
@@ -213,6 +241,9 @@ pub proof fn a_plan_passes_only_if_every_row_does(plan: Plan, row: Size) {
   require flagged_rows(conditions(plan)).is_empty(), row <= plan.stages.size
   claim is_safe(plan.contents_by_row()[row])
   claim is_workable(plan, row)
+
+  // This holds whether or not a pump runs in that hour.
+  claim if after_changing_holds(plan, row) is some(contents) { is_safe(contents) }
 }
 
 pub proof fn every_bad_row_is_flagged(plan: Plan, row: Size) {

@@ -24,6 +24,14 @@ pub spec fn loader_keeps_up(previous: Stage?, stage: Stage) -> Bool {
   }
 }
 
+// The stage works one hold, and the stage before it moved grain, but none in that hold.
+pub spec fn begins_by_changing_holds(previous: Stage?, stage: Stage) -> Bool {
+  not works_several_holds(stage)
+    and previous is some(last)
+    and (any other in 0..5 { last.moves[other] != 0 })
+    and any hold in 0..5 { stage.moves[hold] != 0 and last.moves[hold] == 0 }
+}
+
 pub fn works(stage: Stage, place: Compartment) -> Bool {
   not place.is_tank() and stage.moves[Int(place)] != 0
 }
