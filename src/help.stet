@@ -47,7 +47,7 @@ fn the_ship() {
 }
 
 fn the_limits() {
-  heading("The limits, at the start and after every stage")
+  heading("The limits, at the start, after every stage and after an hour of changing holds")
   depths = End.all.map(
     end => "The {end.title} is {meters(end.min_depth_cm)} to {meters(max_depth_cm)} m deep."
   )

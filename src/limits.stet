@@ -3,7 +3,7 @@ import ./hull { Depths, depth_units_per_cm, moment_units_per_ton_meter }
 import ./loader { begins_by_changing_holds, loader_keeps_up }
 import ./plan { Hours, Plan, Stage }
 import ./profile { Peak, Profile, peak_rounding }
-import ./ship { Compartment, Contents, Load, compartment_count }
+import ./ship { Compartment, Contents, Load, compartment_count, fits }
 
 // Shallower than this, the propeller comes out of the water or the bow slams.
 pub table End | title: Str | min_depth_cm: Int {
@@ -30,6 +30,7 @@ pub type Problem =
   | too_deep(End)
   | too_shallow(End)
   | bends_too_hard
+  | while_changing_holds(Condition)  // the ship after that hour, which breaks a limit
 
 pub fn Problem.is_with_loader(self) -> Bool { self is :works_several_holds | :outruns_loader(_) }
 
@@ -94,8 +95,31 @@ spec fn nearest_to(level: Int, goal: Int, reach: Int) -> Int {
   min(max(level, goal - reach), goal + reach)
 }
 
+// The same, if that hour is judged: a pump runs in it, none is outrun, and the contents fit before
+// and after the stage.
+pub spec fn judged_hour(plan: Plan, row: Int) -> Contents? {
+  during = try after_changing_holds(plan, row)
+  (was, now) = (try plan.contents_by_row().get(row - 1), try plan.contents_by_row().get(row))
+  stage = try plan.stages.get(row - 1)
+  if during != was and pumps_keep_up(stage) and fits(was) and fits(now) { during } else { none }
+}
+
+// This row is clearly safe at its end, and after any hour that's judged.
+pub spec fn is_clearly_safe_throughout(plan: Plan, row: Int) -> Bool {
+  (if plan.contents_by_row().get(row) is some(contents) { is_clearly_safe(contents) })
+    and if judged_hour(plan, row) is some(contents) { is_clearly_safe(contents) }
+}
+
 // The most that a tank's pump moves in this time, in or out. It's none for a hold.
 pub fn pump_limit(place: Compartment, hours: Hours) -> Int? { (try place.pump_rate) * hours }
+
+// The part of a tank's move that's made while the loader changes holds, which is only what its pump
+// can't move in the stage's other hours. No grain moves then.
+pub fn moved_while_changing_holds(place: Compartment, hours: Hours, tons: Int) -> Int {
+  rate = place.pump_rate else return 0
+  later = rate * (hours - loader.hours_to_change_holds)
+  tons - tons.clamp(-later, later)
+}
 
 fn pump_problems(stage: Stage) -> List<Problem> {
   claim result.is_empty() == pumps_keep_up(stage)
@@ -169,6 +193,30 @@ fn condition_of(contents: Contents) -> Condition {
   Condition { contents, afloat, problems: limit_problems(afloat) }
 }
 
+// Judges the ship after the hour of changing holds, if this row has one in which a pump runs.
+fn hour_problems(plan: Plan, row: Size, before: Contents, after: Contents) -> List<Problem> {
+  proved require 1 <= row <= plan.stages.size
+  proved require before == plan.contents_by_row()[row - 1], after == plan.contents_by_row()[row]
+  claim if judged_hour(plan, row) is some(contents) {
+    if result.is_empty() { is_safe(contents) } else { not is_clearly_safe(contents) }
+  } else {
+    result.is_empty()
+  }
+
+  stage = plan.stages[row - 1]
+  if not loader.changes_holds(plan.stages.get(row - 2), stage) { return [] }
+  if not (pump_problems(stage).is_empty() and fits(before) and fits(after)) { return [] }
+
+  var during = before
+  for at, place in Compartment.all {
+    during[at] += moved_while_changing_holds(place, stage.hours, stage.moves[at])
+  }
+
+  if during == before { return [] }
+  condition = condition_of(during)
+  if condition.passes() { [] } else { [:while_changing_holds(condition)] }
+}
+
 // The ship's condition at the start, and then after each stage.
 pub fn conditions(plan: Plan) -> List<Condition> {
   claim result.size == plan.stages.size + 1
@@ -178,9 +226,9 @@ pub fn conditions(plan: Plan) -> List<Condition> {
     if not is_workable(plan, row) {
       not condition.passes()
     } else if condition.passes() {
-      is_safe(condition.contents)
+      is_safe(condition.contents) and if judged_hour(plan, row) is some(during) { is_safe(during) }
     } else {
-      not is_clearly_safe(condition.contents)
+      not is_clearly_safe_throughout(plan, row)
     }
   }
 
@@ -190,6 +238,7 @@ pub fn conditions(plan: Plan) -> List<Condition> {
     if row > 0 {
       stage = plan.stages[row - 1]
       condition.problems += pump_problems(stage) + loader_problems(plan.stages.get(row - 2), stage)
+      condition.problems += hour_problems(plan, row, rows[row - 1].contents, contents)
     }
 
     rows.push(condition)
@@ -230,7 +279,7 @@ pub fn passes(plan: Plan) -> Bool {
 
   claim if is_pumpable
       and is_loadable
-      and (every contents in plan.contents_by_row() { is_clearly_safe(contents) }) {
+      and (every row in 0..=plan.stages.size { is_clearly_safe_throughout(plan, row) }) {
     result
   }
 
@@ -248,11 +297,13 @@ pub proof fn a_plan_passes_only_if_every_row_does(plan: Plan, row: Size) {
 
 pub proof fn every_bad_row_is_flagged(plan: Plan, row: Size) {
   require row <= plan.stages.size
-  require not is_safe(plan.contents_by_row()[row]) or not is_workable(plan, row)
+  require not is_safe(plan.contents_by_row()[row])
+    or not is_workable(plan, row)
+    or (judged_hour(plan, row) is some(contents) and not is_safe(contents))
   claim flagged_rows(conditions(plan)).has(row)
 }
 
 pub proof fn no_good_row_is_flagged(plan: Plan, row: Size) {
   require flagged_rows(conditions(plan)).has(row)
-  claim not is_clearly_safe(plan.contents_by_row()[row]) or not is_workable(plan, row)
+  claim not is_clearly_safe_throughout(plan, row) or not is_workable(plan, row)
 }

@@ -65,3 +65,45 @@ test "a bad stage fails a plan that starts and ends well" {
 }
 
 test "the start has to meet the limits too" { expect flagged_rows(conditions(Plan {})) == [0] }
+
+// Stage 2 ends within the limits, but its Aft pump has to start while the loader changes holds.
+const hurried = Plan {
+  start: [0, 0, 6000, 0, 6000, 1000, 1200, 400],
+  stages: [
+    Stage { moves: [0, 0, -1, 0, 0, 0, 0, 0] },
+    Stage { hours: 4, moves: [0, 6000, 0, 0, 0, -1000, -1200, -400] },
+  ],
+}
+
+fn load_in_failed_hour(checked: Plan) -> Contents? {
+  for found in conditions(checked)[2].problems {
+    if found is :while_changing_holds(during) { return during.contents }
+  }
+
+  none
+}
+
+test "the hour of changing holds is judged with no grain moved, even if the loader is outrun" {
+  expect load_in_failed_hour(hurried) == [0, 0, 5999, 0, 6000, 900, 1200, 400]
+
+  var shortest = hurried
+  shortest.stages[1] = Stage { hours: 1, moves: [0, 6000, 0, 0, 0, -300, 7, 300] }
+  expect load_in_failed_hour(shortest) == [0, 0, 5999, 0, 6000, 700, 1207, 700]
+}
+
+test "that hour isn't judged in a stage that has none, or that can't be carried out" {
+  var other = hurried
+  match each(0..7) {
+    0 => other.stages[0].moves[2] = 0        // The loader was idle.
+    1 => other.stages[0].moves[1] = 1        // It was at this hold already.
+    2 => other.stages[1].moves[1] = 0        // No grain moves.
+    3 => other.stages[1].moves[0] = 1        // Several holds are worked.
+    4 => other.stages[1].moves[6] = 1601     // A pump is outrun.
+    5 => other.stages[1].moves[7] = -401     // The contents don't fit after the stage.
+    else => other.stages[0].moves[7] = 2101  // They don't fit before it.
+  }
+
+  // Hold 4 still fits, so each case has just the one reason.
+  other.stages[1].moves[1] -= other.stages[0].moves[1]
+  expect load_in_failed_hour(other) is none
+}

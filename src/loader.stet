@@ -36,6 +36,16 @@ pub fn works(stage: Stage, place: Compartment) -> Bool {
   not place.is_tank() and stage.moves[Int(place)] != 0
 }
 
+// Whether the stage's first hour goes to changing holds.
+pub fn changes_holds(previous: Stage?, stage: Stage) -> Bool {
+  claim result == begins_by_changing_holds(previous, stage)
+
+  last = previous else return false
+  Compartment.all.count(place => works(stage, place)) == 1
+    and Compartment.all.any(place => works(last, place))
+    and not Compartment.all.any(place => works(last, place) and works(stage, place))
+}
+
 // The whole hours that the loader needs for a stage. It's none if the stage works several holds,
 // since no time is enough for that.
 pub fn hours_needed(previous: Stage?, stage: Stage) -> Int? {
@@ -46,8 +56,5 @@ pub fn hours_needed(previous: Stage?, stage: Stage) -> Int? {
   if Compartment.all.any(place => place != hold and works(stage, place)) { return none }
 
   pouring = stage.moves[Int(hold)].abs().ceil_div(tons_per_hour)
-  changes_holds = previous is some(last)
-    and not works(last, hold)
-    and Compartment.all.any(place => works(last, place))
-  if changes_holds { pouring + hours_to_change_holds } else { pouring }
+  if changes_holds(previous, stage) { pouring + hours_to_change_holds } else { pouring }
 }

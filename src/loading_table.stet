@@ -81,7 +81,9 @@ fn entry_text(plan: Plan, row: Size, place: Compartment) -> Text {
 fn put_entries(edit frame: Frame, y: Int, sheet: Sheet, own: Plan, row: Size, problems: [Problem]) {
   selected = if row == sheet.row { some(sheet.column) } else { none }
   hours = if row == 0 { "" } else { "{sheet.plan.stages[row - 1].hours}" }
-  put_cell(edit frame, hours_column, y, hours, Style { reverse: selected == hours_column })
+  hours_style = Style { reverse: selected == hours_column }
+  hours_mark = flag_if(problems.any(found => found is :while_changing_holds(_)))
+  put_cell(edit frame, hours_column, y, hours, hours_style, hours_mark)
   for place in Compartment.all {
     text = entry_text(sheet.plan, row, place)
     mark: Mark = if text != entry_text(own, row, place) {

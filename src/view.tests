@@ -313,6 +313,11 @@ test "the help gives the loader, this plan's job and t" {
     and screen_after("nnn?").contains("18000 t within 11 h")
 }
 
+test "the help names the hour of changing holds with the limits" {
+  expect screen_after("?")
+    .contains("after every stage and after an hour of changing holds The stern is 3.50 to")
+}
+
 test "the help gives f, and every other key in full" {
   lines = frame_after("5f\r{escape}?").text().lines()
   expect lines[0] == "The ship and the loader"
@@ -677,7 +682,7 @@ test "a stern that's too shallow while the loader changes holds fails its stage,
   not_ready = "Cargo 30000 of 30000 t, ballast 0 t, time 19 of 19 h: NOT READY"
   screen = screen_after(typed)
   expect screen.contains("FAILS at stage 3 {not_ready}")
-  expect table_after(typed)[3] == "3 4! +6000 · · · · -1200 -800 -500 21000 5.91 6.36 100%"
+  expect table_after(typed)[3] == "3 4!+6000 · · · · -1200 -800 -500 21000 5.91 6.36 100%"
   expect screen.contains("5.91 m ") and screen.contains("6.36 m ") and screen.count("!") == 1
   expect screen.contains(
     "bow. While the loader changes holds, the stern is only 3.33 m deep. b ballast"
@@ -700,7 +705,7 @@ test "bending that's too hard while the loader changes holds fails its stage" {
   expect screen.contains(
     "FAILS at stage 3 Cargo 30000 of 30000 t, ballast 0 t, time 19 of 19 h: NOT"
   )
-  expect table_after(typed)[3].starts_with("3 4! ") and table_after(typed)[3].ends_with(" 77%")
+  expect table_after(typed)[3].starts_with("3 4!") and table_after(typed)[3].ends_with(" 77%")
   expect screen.contains("While the loader changes holds, the hull sags to 104% of its limit.")
 }
 

@@ -2,7 +2,7 @@
 // Greek reader would take a comma for the decimal point.
 import ./hull { Depths, depth_units_per_cm, to_cm }
 import ./job { Job, Totals }
-import ./limits { Condition, End, Problem, max_bending, max_depth_cm, pump_limit }
+import ./limits { Afloat, Condition, End, Problem, max_bending, max_depth_cm, pump_limit }
 import ./plan { Plan, StageNumber }
 
 pub fn meters(cm: Int) -> Text { "{cm / 100}.{(cm % 100).zero_pad(2)}" }
@@ -117,6 +117,20 @@ pub fn signed_tons(tons: Int) -> Text {
   if tons > 0 { "+{tons}" } else { "{tons}" }
 }
 
+fn bending(moment: Int) -> Text {
+  "{bending_verb(moment)} to {bending_percent(moment)} of its limit"
+}
+
+// For a moment that has no row of its own, where the trainee could read the figure.
+fn figure_past_limit(broken: Problem, afloat: Afloat) -> Text {
+  match broken {
+    :too_deep(end) => "the {end.title} is {depth(end, afloat.depths)} m deep"
+    :too_shallow(end) => "the {end.title} is only {depth(end, afloat.depths)} m deep"
+    :bends_too_hard => "the hull {bending(afloat.peak.moment)}"
+    else => panic("only depth and bending have limits")
+  }
+}
+
 pub fn problem(found: Problem, plan: Plan, row: Size, condition: Condition) -> Text {
   match found {
     :does_not_fit(place) => {
@@ -138,7 +152,12 @@ pub fn problem(found: Problem, plan: Plan, row: Size, condition: Condition) -> T
     :too_shallow(end) => "The {end.title} is shallower than {meters(end.min_depth_cm)} m."
     :bends_too_hard => {
       moment = condition.afloat?.peak.moment else panic("only a ship that's afloat bends")
-      "The hull {bending_verb(moment)} to {bending_percent(moment)} of its limit."
+      "The hull {bending(moment)}."
+    }
+    :while_changing_holds(during) => {
+      afloat = during.afloat else panic("a level between two that fit also fits")
+      figures = during.problems.map(broken => figure_past_limit(broken, afloat))
+      "While the loader changes holds, {figures.join(" and ")}."
     }
   }
 }

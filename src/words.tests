@@ -50,3 +50,10 @@ test "each problem has a sentence" {
   expect problems_after([6000, 0, 0, 0, 6000, 0, 0, 0])
     == ["The hull hogs to 130% of its limit.", "The loader works one hold at a time."]
 }
+
+test "the hour of changing holds gives each figure that breaks a limit" {
+  condition = limits.conditions(Plan { start: [0, 0, 0, 6000, 6000, 2500, 0, 2500] })[0]
+  expect problem(:while_changing_holds(condition), Plan {}, 0, condition)
+    == "While the loader changes holds, the stern is only 2.64 m deep and the bow is 8.19 m deep "
+      + "and the hull hogs to 124% of its limit."
+}
