@@ -9,6 +9,14 @@ fn flagged(checked: Plan) -> List<Size> {
   limits.flagged_rows(rows)
 }
 
+// How many rows fail, where an hour of changing holds counts as a row of its own.
+fn failure_count(checked: Plan) -> Int {
+  limits.conditions(checked).sum(row => {
+    hours = row.problems.count(found => found is :while_changing_holds(_))
+    hours + if row.problems.count(found => not found.is_with_loader()) > hours { 1 } else { 0 }
+  })
+}
+
 // No plan's cargo is exact for this job, since the ship can't hold it.
 const unmet_job = Job { cargo: 30_001, hours: 19 }
 
@@ -102,7 +110,7 @@ fn score(candidate: Plan, wanted: Plan) -> (Int, Int) {
     }
   }
 
-  (flagged(candidate).size, tons)
+  (failure_count(candidate), tons)
 }
 
 // A plain model for two stages, which tries every pair of tank levels in whole coarse steps.
@@ -114,13 +122,14 @@ fn best_score(wanted: Plan) -> (Int, Int) {
     }
   }
 
-  failures = wanted.contents_by_row()[1..].map(contents => levels.map(water => {
-    var start = contents
-    for at in 0..3 { start[5 + at] = water[at] }
-    flagged(Plan { start }).size
+  loads = wanted.contents_by_row()[1..].map(contents => levels.map(water => {
+    var load = contents
+    for at in 0..3 { load[5 + at] = water[at] }
+    load
   }))
 
-  var best = (Int.max_value(), 0)
+  failures = loads.map(choices => choices.map(start => flagged(Plan { start }).size))
+  var best = (Int.max_value(), 0), known = Map<Contents, Int>()
   for i, first in levels {
     for j, second in levels {
       path = [[2500, 4000, 2500], first, second]
@@ -133,7 +142,13 @@ fn best_score(wanted: Plan) -> (Int, Int) {
         }
       }
 
-      if is_pumpable { best = min(best, (failures[0][i] + failures[1][j], tons)) }
+      if not is_pumpable { continue }
+      var failed = failures[0][i] + failures[1][j]
+      if judged_hour(wanted, 1, loads[0][i], loads[1][j]) is some(start) {
+        failed += known.get_or_insert_by(start, () => flagged(Plan { start }).size)
+      }
+
+      best = min(best, (failed, tons))
     }
   }
 
@@ -155,9 +170,9 @@ test "no ballast on the grid does better than the proposal" (sketches: [Sketch; 
 
 test "the search's own answer is pumpable, and no worse than the plan" (sketches: [Sketch; 4]) {
   planned = pumping.as_far_as_possible(plan_from(sketches))
-  found = search(planned, each(false, true), coarse_step)
+  found = search(planned, none, each(false, true), coarse_step)
   expect pumping.as_far_as_possible(found) == found
-  expect flagged(found).size <= flagged(planned).size
+  expect failure_count(found) <= failure_count(planned)
 }
 
 // The tests below use the step that trainees get, with odd tons, and loads that are near a limit.
@@ -366,13 +381,13 @@ test "no ballast in steps of 100 t ranks above the proposal, with time to fill a
 test "the search leaves a plan that's right at its limits" (water: Water, pours: [Pour; 3]) {
   at_limits = plan_near_limits(water, pours.map(pour => Pour { ..pour, beyond: 0 }), 1)
   if flagged(at_limits).all(row => row == 0) {
-    expect search(at_limits, false, step_tons) == at_limits
+    expect search(at_limits, none, false, step_tons) == at_limits
   }
 }
 
 test "entries that aren't whole hundreds don't hide ballast that passes" {
   var hurried = exercises[1].plan
-  for at, hours in [2, 2, 2, 2, 6] {
+  for at, hours in [2, 2, 2, 3, 6] {
     hurried.stages[at].hours = hours
     for tank in 5..8 { hurried.stages[at].moves[tank] = -250 }
   }
@@ -402,7 +417,7 @@ test "whatever ballast was entered, a proposal does as well as pumps that run fl
     for tank in 0..3 { entered.stages[at].moves[5 + tank] = pour.ballast[tank] }
   }
 
-  expect flagged(propose(entered, unmet_job)).size <= flagged(known).size
+  expect failure_count(propose(entered, unmet_job)) <= failure_count(known)
 }
 
 test "from a later stage on, no ballast in steps of 100 t ranks above the proposal" (

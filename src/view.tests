@@ -504,23 +504,25 @@ test "the shortest hours may be too few for the ballast that an order of holds n
   })
 
   hurried = "nn{entering(stages)}tb\r"
-  expect screen_after(hurried).contains("Your own plan FAILS at stage 1 Cargo")
-  expect screen_after("{hurried}{home}{down}{left.repeat(8)}4\rb\r")
-    .contains("plan PASSES Cargo 30000 of 30000 t, ballast 0 t, time 20 of 19 h: NOT READY")
+  expect screen_after(hurried).contains("Your own plan FAILS at stages 1, 2 Cargo")
+
+  four_hours_each = "{hurried}{home}{down}{left.repeat(8)}4\rb\r"
+  expect screen_after(four_hours_each).contains("Your own plan FAILS at stage 2 Cargo")
+  expect screen_after("{four_hours_each}{down}5\rb\r")
+    .contains("plan PASSES Cargo 30000 of 30000 t, ballast 0 t, time 21 of 19 h: NOT READY")
 }
 
-fn timed_part_cargo() -> Text {
-  "nnn"
-    + entering([
-      [6, 0, 0, 6000, 0, 0, 0, 0, 0],
-      [6, 0, 0, 0, 0, 6000, 0, 0, 0],
-      [6, 0, 6000, 0, 0, 0, 0, 0, 0],
-    ])
-    + "t"
+fn timed_part_cargo(holds: [Int; 3] = [3, 1, 4]) -> Text {
+  "nnn{pouring(holds.map(hold => (hold, 6, 0, 0, 0)))}t"
+}
+
+test "a proposal leaves aboard the ballast that's needed while the loader changes holds" {
+  expect screen_after("{timed_part_cargo()}b\r")
+    .contains("Part cargo PASSES Cargo 18000 of 18000 t, ballast 100 t, time 11 of 11 h: NOT READY")
 }
 
 test "a passing part cargo gets a proposal that makes it ready to sail" {
-  timed = timed_part_cargo()
+  timed = timed_part_cargo([4, 1, 3])
   laden = "Cargo 18000 of 18000 t, ballast 9000 t, time 11 of 11 h: NOT READY"
   ready = "Cargo 18000 of 18000 t, ballast 0 t, time 11 of 11 h: READY TO SAIL"
   expect hours_after(timed) == [3, 4, 4] and screen_after(timed).contains("PASSES {laden}")
@@ -609,7 +611,7 @@ test "f pumps only in the remaining stages, and the whole plan decides that the 
 
   whole = "{last_two}{escape}\rb\r"
   expect table_after(whole)[1] != table_after(last_only)[1]
-  expect screen_after(whole).contains("ballast 0 t, time 11 of 11 h: READY TO SAIL")
+  expect screen_after(whole).contains("PASSES Cargo 18000 of 18000 t, ballast 100 t, time 11 of")
 }
 
 test "an earlier stage that breaks a limit still fails, and the rest get their proposal" {
