@@ -1,18 +1,16 @@
 # Notes
 
 ## Open questions about the spec
-- What should `f` do when an earlier stage overfills a tank, takes out water that isn't there or
-  outruns a pump? The ticket only covers depth and bending. Rule 11 forbids correcting that stage,
-  and rule 4 forbids proposing a plan that has it. So `f` proposes nothing, and names the first such
-  stage. To have it propose for the rest anyway, rule 4 would have to cover only the stages from the
-  selected one on.
+None.
 
 ## Rules that must always hold
 1. The tons aboard after any stage equal the starting load, plus everything added, less everything
    removed.
 2. The water holds up exactly what the ship weighs, at the place where that weight acts.
-3. A plan passes only when the start and every stage meet the depth and bending limits.
-4. A ballast proposal never overfills a tank, takes out water that isn't there, or outruns a pump.
+3. A plan passes only if the ship meets the depth and bending limits at the start, after every
+   stage, and after every hour of changing holds.
+4. A ballast proposal never overfills a tank, takes out water that isn't there, or outruns a pump,
+   even in a stage before the one where it begins.
 5. A ballast proposal changes only ballast, and only once the trainee accepts it, and never after
    they've declined it.
 6. No single slip of a finger in the table ends the program, and going back from the question about
@@ -29,7 +27,7 @@
 ## Other rules
 - There's one fixed ship, in src/ship.stet. Trim is shown, but has no limit of its own.
 - The loader works one hold in a stage, at 2000 t an hour, in or out. It needs an extra hour when the
-  stage just before moved grain, but none in this hold. The pumps run through that hour.
+  stage just before moved grain, but none in this hold. The pumps may run in that hour.
 - A stage that works several holds or outruns the loader is kept as entered, and fails. Its grain
   entries are flagged, but not its empty cells. With several holds, the loader's hours aren't judged.
 - Each practice plan has a job: a cargo and a time allowed. Cargo is the grain at the end less the
@@ -39,7 +37,8 @@
 - `t` goes by the entries as they stand, even those that don't fit. While any stage works several
   holds, it changes nothing and names the first.
 - The peak bending is rounded up, by less than 0.1 t·m, so doubt at the limit fails the stage.
-- A stage is judged as it stands at its end.
+- A stage is judged at its end, and after its hour of changing holds as README.md says. That hour is
+  judged even if the stage outruns the loader. In a stage of one hour, all the pumping falls in it.
 - A limit may be reached exactly, apart from that rounding of the bending. A depth that breaks a
   limit is never rounded onto it, and bending is rounded up, so a figure always agrees with its flag.
 - The bending is judged all along the hull. The chart names the whole meter nearest its peak.
@@ -56,7 +55,8 @@
   levels that are empty, full or whole steps of 100 t from those, and does the same with steps from
   the starting levels. It prefers the fewest failed stages, then the least excess over the limits,
   then, if the cargo is exact, the least ballast left at the end, and then the fewest tons changed.
-  So it may leave a stage right at a limit.
+  So it may leave a stage right at a limit. An hour of changing holds that's judged ranks like a
+  stage of its own, so a stage that fails both then and at its end counts twice.
 - `f` ranks only the selected stage and those after it, and its starting levels are those that the
   earlier stages leave. The whole plan decides whether the cargo is exact. On the start or stage 1
   it's just `b`, in its words too.

@@ -47,6 +47,13 @@ One loader works one hold in a stage, at 2000 t an hour, in or out. It needs an 
 the stage just before moved grain, but none in this hold. A stage that works several holds or outruns
 the loader fails, and ballast can't mend that.
 
+The hour to change holds comes first in its stage, and no grain moves in it. In that hour, each pump
+moves only what it can't move in the stage's other hours. If any pump moves then, the ship must also
+meet the depth and bending limits after that hour. If it doesn't, the stage fails, its hours are
+marked `!`, and a reason gives each figure that breaks a limit. The row's other figures and the
+pictures still show the stage's end. That hour isn't judged if the stage works several holds or
+outruns a pump, or if the contents don't fit before or after the stage. `b` and `f` count it too.
+
 Each practice plan has a job: 30000 t in 19 h, or for "Part cargo", 18000 t in 11 h. The line under
 the title gives the grain gained, the ballast left at the end and the hours of the whole plan. It
 says READY TO SAIL when the plan passes, the cargo is exact, every tank ends empty and the time is
@@ -104,9 +111,10 @@ the screen or the printout stop at the text, before it reaches the terminal.
   between whole meters too, and is less than 0.1 t·m too high.
 - **Passing.** A plan passes only if, at the start and after every stage, everything fits, both ends
   are within their depths, the bending is within its limit all along the hull, no stage works
-  several holds, and the loader and the pumps keep up. Every stage that breaks one of those is
-  flagged. A stage that meets them all, with 0.1 t·m of bending to spare, is never flagged. Depth and
-  bending aren't checked partway through a stage.
+  several holds, and the loader and the pumps keep up. The depths and the bending are also within
+  their limits after every hour of changing holds. Every stage that breaks one of those rules is
+  flagged, though for that hour only if it's judged. A stage that meets them all, with 0.1 t·m of
+  bending to spare, is never flagged. Nothing is checked at any other time within a stage.
 - **The verdict.** The title reads PASSES if the plan in the table passes, and otherwise FAILS. The
   printout is of the trainee's own plan, never a proposal, and ends with that plan's verdict.
 - **The job.** Its line ends in READY TO SAIL exactly when the plan passes, loads exactly its cargo,
@@ -137,7 +145,9 @@ the screen or the printout stop at the text, before it reaches the terminal.
   and in steps of 500 t over two long ones. It's also compared with pumps that run flat out.
   The comparisons in steps of 100 t are made both with exact cargo and without. So it's only tested
   that a passing plan's proposal still passes, and leaves less ballast. A proposal from a later stage
-  on is compared in the same way, over the last one or two of three short stages.
+  on is compared in the same way, over the last one or two of three short stages. Where the loader
+  changes holds, it's compared in steps of 100 t over two short stages, and of 500 t over three full
+  holds. So it's only tested that the search counts that hour.
 - Which job each practice plan has, the figures in its line, and that the line is always shown.
 - That `t` names the first stage with several holds, and `b` and `f` the stages that the loader fails.
 - That Enter accepts a proposal, and Esc declines it.
@@ -157,5 +167,6 @@ the screen or the printout stop at the text, before it reaches the terminal.
 
 Depths and bending are also compared with a model that floats the hull slice by slice.
 
-A proposal takes about 25 ms for each stage that it covers, or twice that if a ballast entry there
-isn't in whole hundreds.
+A proposal takes about 20 ms for each stage that it covers, or twice that if a ballast entry there
+isn't in whole hundreds. A stage in which the loader changes holds takes up to 60 ms, or 200 ms with
+such an entry.
