@@ -9,6 +9,8 @@ const home = "\x1b[H"
 const end = "\x1b[F"
 const delete = "\x1b[3~"
 const backspace = "\x7f"
+const shift_tab = "\x1b[Z"
+const insert = "\x1b[2~"
 const escape = "\x1b"
 
 fn frame_after(typed: Str, size: (Int, Int) = (80, 24)) -> Frame {
@@ -142,6 +144,17 @@ test "moving sets a cell too, and Escape leaves it as it was" {
   expect screen_after("12{escape}") == screen_after("")
   expect screen_after("123{backspace}\r").contains("1 6 +12! ·")
   expect screen_after("λ{backspace}") == screen_after("") and screen_after(" ") == screen_after("")
+}
+
+test "Shift-Tab sets the entry, and goes back a cell" {
+  expect screen_after("nn6000{shift_tab}").contains("1 6 +6000 ·")
+  expect ui.highlighted_text(frame_after("nn6000{shift_tab}")).contains(" 6 ")
+}
+
+test "a message says that Insert dropped an entry or a proposal" {
+  screen = screen_after("nn600\r-{insert}")
+  expect screen.contains("1 6 +600 ·") and screen.contains("the entry was dropped.")
+  expect screen_after("xxxb{insert}").contains("the proposal was dropped.")
 }
 
 test "the hours and the starting load can be changed" {
