@@ -384,6 +384,40 @@ test "a special key that the table doesn't use counts as Esc" {
   }
 }
 
+// What terminals send behind an Esc for their special keys, with and without Shift, Alt or Ctrl.
+fn special_keys() -> List<Text> {
+  var found = List<Text>()
+  for lead in ["[", "O", "[[", "[1;2", "[1;3", "[1;5"] {
+    for letter in 'A'..='Z' { found += ["{lead}{letter}", "{lead}{letter.lower_ascii()}"] }
+  }
+
+  for number in 1..=34 { found += ["[{number}~", "[{number};2~", "[{number};5~"] }
+  found
+}
+
+test "no special key loses an entry or a proposal without saying so" {
+  app = awaiting_enter()
+  lost = if app.mode is :typing(_) { "entry" } else { "proposal" }
+  for keys in special_keys() {
+    after = app.after(["\x1b{keys}"])
+    if after.mode is :browsing and after.sheet.plan == app.sheet.plan {
+      expect after.notice.contains("the {lost} was dropped")
+    }
+  }
+
+  expect app.after(["\x1b"]).notice == ""
+}
+
+// Browsing, typing a good entry and a bad one, reviewing, reading the help and being asked to quit.
+fn in_any_mode() -> App {
+  App.new().after(["xxx\x1b[C", each("", "12", "-", "b", "?", "q")])
+}
+
+test "Shift-Tab does just what Left does" {
+  app = in_any_mode()
+  expect app.after([each("\x1b[Z", "\x1b[9;2u")]) == app.after(["\x1b[D"])
+}
+
 test "the mouse, Delete and Ctrl with a letter leave a proposal or an entry alone" {
   app = awaiting_enter()
   for keys in ["\x1b[<0;9;9M\x1b[<0;9;9m", "\x1b[<65;9;9M", "\x1b[3~", "\x01", "\x0c"] {
