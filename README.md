@@ -71,7 +71,7 @@ steps, so ballast may still be enough when it suggests changing the grain or the
 
 | Key | What it does |
 |-|-|
-| arrows, Tab, Home, End, Page Up, Page Down | Choose a cell. The pictures show its stage, and every reason why it fails is under the table. |
+| arrows, Tab, Shift-Tab, Home, End, Page Up, Page Down | Choose a cell. The pictures show its stage, and every reason why it fails is under the table. |
 | a number, then Enter | Set the tons added (or with `-`, removed), the hours, or the starting load |
 | Delete | Clear the cell |
 | `a`, `x` | Add a stage below, or remove this one |
@@ -90,7 +90,7 @@ ballast. If they spell a key that the program uses, they count as that key: Esc 
 Esc `O` `M` is the keypad's Enter. If they spell a mouse report, as Esc `[` `M` and three more
 characters do, they do nothing. Otherwise they count at least as Esc, on a proposal or a half-typed
 entry, and the keys taken up with the Esc may be lost. So a special key that the program doesn't use,
-such as F1 or Shift-Down, drops a proposal or an entry too.
+such as F1 or Shift-Down, drops a proposal or an entry too, and a message says so.
 
 ## What's proved
 The proofs take the ship's figures in src/ship.stet as given. They say what's true when a step
@@ -161,7 +161,8 @@ the screen or the printout stop at the text, before it reaches the terminal.
   Ctrl-C, signals and `q` in a window that's too small end the program without asking.
 - That every reason why the selected stage fails can be read in full, from 80 by 24 up. An entry, a
   proposal or a message takes the reasons' place while it's there.
-- That an Esc is noticed when other keys come right behind it.
+- That an Esc is noticed when other keys come right behind it, and that no special key drops an entry
+  or a proposal without a message.
 - Everything else that's drawn or printed: the pictures, the rounding of depths and percentages, the
   marks, the stages that a verdict names, and the sentences under the table.
 

@@ -225,6 +225,13 @@ pub fn App.cancel(edit self) {
   @mode = :browsing
 }
 
+// The trainee may not have meant this key as Esc, so it says what was lost.
+pub fn App.drop_for_unused_key(edit self) {
+  lost = if @mode is :reviewing(_) { "proposal" } else { "entry" }
+  @notice = "That key isn't used here, and counts as Esc, so the {lost} was dropped."
+  @cancel()
+}
+
 // A space doesn't begin an entry, since there would be nothing to see.
 pub fn App.type_text(edit self, text: Str) {
   if edit @mode is :typing(entry) {

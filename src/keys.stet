@@ -22,7 +22,7 @@ fn move_around(edit app: App) {
 
   if ui.is_pressed(:up) { app.move_selection(-1, 0) }
   if ui.is_pressed(:down) { app.move_selection(1, 0) }
-  if ui.is_pressed(:left) { app.move_selection(0, -1) }
+  if ui.is_pressed(:left) or ui.is_pressed(:tab, mods: :shift) { app.move_selection(0, -1) }
   if ui.is_pressed(:right) or ui.is_pressed(:tab) { app.move_selection(0, 1) }
   if ui.is_pressed(:page_up) { app.move_selection(-page_rows, 0) }
   if ui.is_pressed(:page_down) { app.move_selection(page_rows, 0) }
@@ -60,8 +60,7 @@ fn cancel_on_escape(edit app: App, help: Str) {
   if ui.is_pressed(:escape, help: help) { app.cancel() }
   ui.on_event(event => {
     if not may_hide_escape(event) { return false }
-    app.clear_notice()  // Not all of these are keys, which would have cleared it already.
-    app.cancel()
+    app.drop_for_unused_key()
     true
   })
 }

@@ -325,7 +325,10 @@ fn may_spell_known_key(keys: Str) -> Bool {
   if keys.starts_with("[<") or (keys.starts_with("[M") and keys.size >= 5) { return true }
   rest = keys.strip_prefix("[") else keys.strip_prefix("O") else return false
   ending = rest.get(rest.bytes.skip(0, ascii_set("0123456789;:"))) else return false
-  "ABCDFH~".has(ending) or (ending == 'u' and rest[0] != 'u') or (ending == 'M' and keys[0] == 'O')
+  "ABCDFH~".has(ending)
+    or keys.starts_with("[Z")
+    or (ending == 'u' and rest[0] != 'u')
+    or (ending == 'M' and keys[0] == 'O')
 }
 
 // The keys do what they would have after a pause, except that the first few may be lost with the

@@ -148,7 +148,7 @@ test "moving sets a cell too, and Escape leaves it as it was" {
 
 test "Shift-Tab sets the entry, and goes back a cell" {
   expect screen_after("nn6000{shift_tab}").contains("1 6 +6000 ·")
-  expect ui.highlighted_text(frame_after("nn6000{shift_tab}")).contains(" 6 ")
+  expect ui.highlighted_text(frame_after("nn6000{shift_tab}")) == "FAILS at stage 1\n6"
 }
 
 test "a message says that Insert dropped an entry or a proposal" {
@@ -284,7 +284,7 @@ test "Esc drops an entry when [ or O is right behind it" {
   expect screen_after("12{escape}{each("[", "[b", "Ob", "]1")}\r") == screen_after("")
 
   // The reason that the entry was refused goes with it.
-  expect screen_after("2,5\r{escape}[x") == screen_after("")
+  expect screen_after("2,5\r{escape}[x") == screen_after("12{insert}")
 }
 
 test "the arrows move under a proposal, with no pause between the keys" {
