@@ -9,6 +9,7 @@ const home = "\x1b[H"
 const end = "\x1b[F"
 const delete = "\x1b[3~"
 const backspace = "\x7f"
+const ctrl_h = "\x08"
 const shift_tab = "\x1b[Z"
 const insert = "\x1b[2~"
 const escape = "\x1b"
@@ -155,6 +156,12 @@ test "a message says that Insert dropped an entry or a proposal" {
   screen = screen_after("nn600\r-{insert}")
   expect screen.contains("1 6 +600 ·") and screen.contains("the entry was dropped.")
   expect screen_after("xxxb{insert}").contains("the proposal was dropped.")
+}
+
+test "Ctrl-H erases a digit, or clears the cell" {
+  corrected = "nn6000{shift_tab}{right}605{ctrl_h}0\r"
+  expect screen_after(corrected).contains("1 6 +600 ·")
+  expect screen_after("{corrected}-{insert}{ctrl_h}").contains("1 6 · · ")
 }
 
 test "the hours and the starting load can be changed" {
