@@ -421,6 +421,12 @@ test "Shift-Tab does just what Left does" {
   expect app.after([each("\x1b[Z", "\x1b[9;2u")]) == app.after(["\x1b[D"])
 }
 
+test "Backspace does the same however the terminal sends it" (actions: Actions) {
+  edits = actions.filter(action => action is not :propose(_, _)).map(keys_for)
+  app = in_any_mode().after([edits.join(""), each("", "605")])
+  expect app.after(["\x08"]) == app.after(["\x7f"])
+}
+
 test "the mouse, Delete and Ctrl with a letter leave a proposal or an entry alone" {
   app = awaiting_enter()
   for keys in ["\x1b[<0;9;9M\x1b[<0;9;9m", "\x1b[<65;9;9M", "\x1b[3~", "\x01", "\x0c"] {
