@@ -49,7 +49,7 @@ None.
   A figure that's too wide for its cell shows as `#####`.
 - Any character that isn't a command, and anything pasted, goes into the entry, so a slip is refused
   and never dropped. Spaces before an entry or around a paste don't count.
-- Backspace clears the cell too, when there's no entry to erase.
+- Backspace clears the cell too, when there's no entry to erase. Ctrl-H is the same key.
 - Each tank has its own pump, and all three can run at once.
 - A proposal first cuts the trainee's ballast to what the pumps and tanks allow. It then tries tank
   levels that are empty, full or whole steps of 100 t from those, and does the same with steps from

@@ -11,6 +11,11 @@ fn is_letter_pressed(latin: Char, greek: Char, help: Str) -> Bool {
   ui.is_pressed(:char(latin), help: help) or ui.is_pressed(:char(greek))
 }
 
+// Some terminals send it as Ctrl-H.
+fn is_backspace_pressed(help: Str) -> Bool {
+  ui.is_pressed(:backspace, help: help) or ui.is_pressed(:char('h'), mods: :ctrl)
+}
+
 fn move_around(edit app: App) {
   claim if old app.mode is :reviewing(_) {
     app.mode == old app.mode and app.sheet.plan == old app.sheet.plan
@@ -84,7 +89,7 @@ fn take_escape_pair(edit app: App) -> Bool {
 fn while_typing(edit app: App) {
   if ui.is_pressed(:enter, help: "set") { app.finish_entry() }
   cancel_on_escape(edit app, "cancel")
-  if ui.is_pressed(:backspace, help: "erase") { app.erase_char() }
+  if is_backspace_pressed("erase") { app.erase_char() }
   type_the_rest(edit app)
 }
 
@@ -113,7 +118,7 @@ pub fn quit_without_asking() {
 }
 
 fn while_browsing(edit app: App) {
-  if ui.is_pressed(:delete) or ui.is_pressed(:backspace) { app.clear_cell() }
+  if ui.is_pressed(:delete) or is_backspace_pressed("") { app.clear_cell() }
   if is_letter_pressed('b', 'β', "ballast") { app.propose_ballast() }
   if is_letter_pressed('f', 'φ', "") { app.propose_ballast_from_selection() }
   if is_letter_pressed('t', 'τ', "hours") { app.set_shortest_hours() }

@@ -427,7 +427,7 @@ test "Backspace does the same however the terminal sends it" (actions: Actions) 
   expect app.after(["\x08"]) == app.after(["\x7f"])
 }
 
-test "the mouse, Delete and Ctrl with a letter leave a proposal or an entry alone" {
+test "the mouse, Delete and Ctrl with another letter leave a proposal or an entry alone" {
   app = awaiting_enter()
   for keys in ["\x1b[<0;9;9M\x1b[<0;9;9m", "\x1b[<65;9;9M", "\x1b[3~", "\x01", "\x0c"] {
     after = app.after([keys])
