@@ -1,4 +1,5 @@
 // A Session runs the view with no terminal.
+import ./charts { Crossings, crossings }
 import ./plan { Hours, Move }
 
 const up = "\x1b[A"
@@ -37,6 +38,18 @@ test "the selected stage's contents and problems are below the table" {
   expect screen.contains("hogs 78%") and screen.contains("at 70 m")
   expect screen.contains("After 2 0 0 0 6000 6000 1500 2400 1500")
   expect screen.contains("The stern is shallower than 3.50 m. The bow is deeper than 8.00 m.")
+}
+
+test "the curve goes past a limit's line at 103% and 107%, and not at 97%" {
+  size = each((80, 24), (120, 40))
+  for (typed, label, crossed) in [
+    (down.repeat(3), "sags 107%", Crossings { below: true }),
+    ("", "hogs 103%", Crossings { above: true }),
+    ("{right.repeat(5)}-200{right}-900{right}-1500\r", "hogs 97%", Crossings {}),
+  ] {
+    screen = frame_after(typed, size).text()
+    expect screen.contains(label) and crossings(screen) == crossed
+  }
 }
 
 test "all six problems of a stage can be read" {
