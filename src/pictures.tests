@@ -1,3 +1,4 @@
+import ./charts { crossings }
 import ./ship { Load }
 import ./profile
 
@@ -51,4 +52,64 @@ test "hogging is drawn above the line, and sagging below it" {
   bending_chart(edit sagged, afloat_with([0, 6000, 6000, 6000, 0, 0, 0, 0]))
   expect solid_cells(sagged, 2) > 20 and solid_cells(sagged, 1) == 0
   expect sagged.text().contains("sags 164%")
+}
+
+// The chart's size in each window from 80 by 24 up.
+type Columns = Int where 80 <= it <= 116
+type HalfHeight = Int where 2 <= it <= 4
+
+fn expect_crossings(load: Load, columns: Columns, half_height: HalfHeight) {
+  var chart = Frame.new((columns, 2 * half_height))
+  afloat = afloat_with(load)
+  bending_chart(edit chart, afloat)
+
+  // The hull may be over both limits, though the label names only the harder bend.
+  moments = List.filled_by(length + 1, station => hull.bending_at(load, station))
+  crossed = crossings(chart.text())
+  for (sign, is_crossed) in [(1, crossed.above), (-1, crossed.below)] {
+    hardest = moments.map(moment => sign * moment).max() else panic("the hull has stations")
+    if afloat.peak.moment.sign() == sign {
+      expect is_crossed == (sign * afloat.peak.moment > max_bending)
+    } else if not (max_bending - hull.max_bow < hardest <= max_bending) {
+      expect is_crossed == (hardest > max_bending)
+    }
+  }
+}
+
+// Of 6000 steps from a load that's well within the limit to another.
+fn part_way(toward: Load, steps: Int) -> Load {
+  var contents: ship.Contents = [3000, 3000, 3000, 3000, 3000, 0, 2000, 0]
+  for at, tons in toward { contents[at] += (tons - contents[at]) * steps / 6000 }
+  contents
+}
+
+test "the curve crosses a limit's line exactly when the bending is over it" (
+  sixths: [u8; 8],
+  columns: Columns,
+  half_height: HalfHeight,
+) {
+  var toward: ship.Contents = ship.no_load
+  for at, place in Compartment.all { toward[at] = place.capacity * min(sixths[at] % 9, 6) / 6 }
+
+  // It also tries the two loads on the way there that lie closest to the limit, one on each side.
+  var within = 0, over = 6000
+  while over - within > 1 {
+    middle = (within + over) / 2
+    is_over = afloat_with(part_way(toward, middle)).peak.moment.abs() > max_bending
+    if is_over { over = middle } else { within = middle }
+  }
+
+  for steps in [within, over, 6000] {
+    expect_crossings(part_way(toward, steps), columns, half_height)
+  }
+}
+
+test "it does so at every size, even if the bending is over only between two whole meters" {
+  for columns in 80..=116 {
+    for half_height in 2..=4 {
+      for tons in [5942, 5943] {
+        expect_crossings([0, 0, tons, 2095, 0, 2000, 4000, 1000], columns, half_height)
+      }
+    }
+  }
 }
