@@ -163,6 +163,8 @@ the screen or the printout stop at the text, before it reaches the terminal.
   proposal or a message takes the reasons' place while it's there.
 - That an Esc is noticed when other keys come right behind it, and that no special key drops an entry
   or a proposal without a message.
+- That the bending curve crosses a limit's line exactly when the bending is over that limit, in every
+  size of window.
 - Everything else that's drawn or printed: the pictures, the rounding of depths and percentages, the
   marks, the stages that a verdict names, and the sentences under the table.
 

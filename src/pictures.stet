@@ -1,8 +1,9 @@
 // Pictures of the ship at one stage. The stern is on the left.
 import extra/tui { Frame, Style }
 import ./dots { Dots }
-import ./hull { to_cm }
+import ./hull { Station, to_cm }
 import ./limits { Afloat, End, Problem, max_bending }
+import ./profile { Profile }
 import ./ship { Compartment, length, side_height }
 import ./words
 
@@ -128,21 +129,36 @@ pub fn tank_gauges(edit frame: Frame, afloat: Afloat) {
 // The chart reaches this share of the limit, or further if the hull bends harder than that.
 const chart_range_percent = 125
 
+// The bending that a column of dots shows for a stretch of the hull. That's the bending where the
+// stretch begins, unless it's over the limit anywhere along it.
+fn bending_shown(profile: Profile, from: Station, to: Station) -> Int {
+  for meter in from..to {
+    moment = profile.peak_along(meter).moment
+    if moment.abs() > max_bending { return moment }
+  }
+
+  hull.bending_at(profile.load, from)
+}
+
 // Draws the bending along the hull, directly under the side view. Hogging is upward.
 pub fn bending_chart(edit frame: Frame, afloat: Afloat) {
   var dots = Dots.new(hull_columns(frame), frame.rows)
   zero = dots.height / 2
   range = max(max_bending * chart_range_percent / 100, afloat.peak.moment.abs())
   limit = max_bending * (zero - 1) / range
-  for x in 0..dots.width {
+  profile = Profile.new(afloat.load)
+  stations = List.filled_by(dots.width, x => x * length / (dots.width - 1))
+  for x, station in stations {
     if x % 4 == 0 {
       dots.set(x, zero - 1 - limit, muted)
       dots.set(x, zero + limit, muted)
     }
 
-    moment = hull.bending_at(afloat.load, x * length / (dots.width - 1))
-    height = moment.abs() * (zero - 1) / range
-    style = if moment.abs() > max_bending { alarm } else { Style { color: :green } }
+    // A dot is too coarse to show a small excess, so any excess gets a whole one.
+    moment = bending_shown(profile, station, stations.get(x + 1) else length)
+    is_over = moment.abs() > max_bending
+    height = max(moment.abs() * (zero - 1) / range, if is_over { limit + 1 } else { 0 })
+    style = if is_over { alarm } else { Style { color: :green } }
     if moment > 0 {
       dots.set_column(x, zero - 1, zero - 1 - height, style)
     } else if moment < 0 {

@@ -80,7 +80,7 @@ pub spec fn Peak.is_reached(self, load: Load) -> Bool {
     < peak_rounding * @along.scale()
 }
 
-fn Profile.peak_along(self, meter: Meter) -> Peak {
+pub fn Profile.peak_along(self, meter: Meter) -> Peak {
   claim meter_is_within(@load, meter, result.moment.abs()) and result.is_reached(@load)
   claim result.moment.abs() >= max(@bending[meter].abs(), @bending[meter + 1].abs())
 
