@@ -249,6 +249,12 @@ test "the brackets load a stage's grain earlier or later" {
   expect screen_after(each("[", "\x1b[A]", "\x1b[F]")).contains("only change places with another")
 }
 
+test "a bracket that changes no entry moves the selection, and adds nothing to undo" {
+  longer = "nna{left}9\r"
+  expect screen_after("{longer}[").contains("Stage 1:")
+  expect hours_after("{longer}[") == [6, 9] and hours_after("{longer}{each("[", "[]")}u") == [6, 6]
+}
+
 test "n goes round the practice plans, and can be undone" {
   expect screen_after("n").contains("Better order") and screen_after("nn").contains("Your own plan")
   expect screen_after("nnn").contains("Part cargo")
