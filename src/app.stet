@@ -179,6 +179,12 @@ pub type App {
       @history == old @history + [Frozen.of(old @sheet)]
     }
   }
+  // Undo always undoes something: only a change to an entry or of practice plan is added to it.
+  claim every method except [undo] {
+    if @sheet.plan == old @sheet.plan and @sheet.exercise == old @sheet.exercise {
+      @history == old @history
+    }
+  }
 
 pub fn App.new() -> App { App { sheet: Sheet.new(0) } }
 

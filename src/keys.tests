@@ -225,7 +225,7 @@ fn play(actions: [Action]) {
 
     if action is :undo {
       paper = earlier.pop() else copy before
-    } else if action is not :go(_, _) and paper != before {
+    } else if (paper.rows, paper.exercise) != (before.rows, before.exercise) {
       earlier.push(before)
     }
 
