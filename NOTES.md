@@ -73,7 +73,8 @@ None.
   For that ranking alone, bending that's over the limit is measured at whole meters.
 - A plan that passes is left as it is, unless its cargo is exact and a proposal leaves less ballast.
 - There's no proposal while the grain itself doesn't fit, at any stage.
-- `[` and `]` swap only the grain of two stages. Ballast and hours stay where they are.
+- `[` and `]` swap only the grain of two stages. Ballast and hours stay where they are. If that
+  changes no entry, the selection still moves, and nothing is added to undo.
 - The sentences under the table get two lines, or as many more as they need, which the table gives
   up. Only an entry that's hundreds of characters long, or has many lines, ends in `…`.
 - In the table, `q` and `;` (the Greek keyboard's `q`) ask before quitting. `y` quits, Esc or `n` goes

@@ -103,7 +103,8 @@ the screen or the printout stop at the text, before it reaches the terminal.
 - **Edits.** An entry is accepted exactly when it's a whole number in its cell's range. It changes
   only that cell, to that number, and clearing a cell changes no other. Adding or removing a stage
   leaves the others as they were. Moving grain swaps only the grain of two stages. Every change can be
-  undone: undo steps back through the earlier plans, exactly as they were.
+  undone: undo steps back through the earlier plans, exactly as they were. Nothing is added to undo
+  unless an entry or the practice plan changes.
 - **Depth.** For any load that fits, the sea water displaced weighs what the ship does and acts at
   the same place, and neither end leaves the water or goes under it.
 - **Bending.** It equals the textbook formula in src/statics.stet, is zero at both ends, and obeys

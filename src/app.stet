@@ -200,7 +200,12 @@ fn App.change(edit self, apply: fn(edit Sheet) fails Refusal) -> Bool {
     return false
   }
 
-  if changed != @sheet { @history.push(Frozen.of(replace(edit @sheet, changed))) }
+  // If only the selection has moved, there's nothing to undo.
+  if changed.plan != @sheet.plan or changed.exercise != @sheet.exercise {
+    @history.push(Frozen.of(@sheet))
+  }
+
+  @sheet = changed
   true
 }
 

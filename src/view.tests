@@ -260,6 +260,7 @@ test "n goes round the practice plans, and can be undone" {
   expect screen_after("nnn").contains("Part cargo")
   expect screen_after("nnnn").contains("Filled from the bow")
   expect screen_after("5\rnu") == screen_after("5\r")
+  expect screen_after("nnnu").contains("Your own plan")  // Part cargo begins with the same entries.
 }
 
 test "b shows a proposal beside the trainee's figures, and Escape drops it" {
