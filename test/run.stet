@@ -46,6 +46,14 @@ fn main() {
   terminal.add("\r".bytes)
   wait_for(terminal, edit screen, "b ballast")
   wait_for(terminal, edit screen, "Cargo 30000 of 30000 t, ballast 0 t")
+
+  // Here the loader changes holds in each of 30 stages, and the last one strains the hull.
+  terminal.add("nx{"a\x1b[C1\ra\x1b[Z1\r".repeat(14)}a\x1b[C1\ra\x1b[C\x1b[C\x1b[C6000\rt".bytes)
+  wait_for(terminal, edit screen, "Cargo 6029 of 30000 t, ballast 9000 t, time 61 of 19 h")
+  terminal.add("b".bytes)
+  wait_for(terminal, edit screen, "Proposal PASSES")
+  terminal.add("\r".bytes)
+  wait_for(terminal, edit screen, "b ballast")
   terminal.add("q".bytes)
   wait_for(terminal, edit screen, "Quit? Nothing is saved.")
   terminal.add("y".bytes)
