@@ -44,7 +44,7 @@ None.
 - A limit may be reached exactly, apart from that rounding of the bending. A depth that breaks a
   limit is never rounded onto it, and bending is rounded up, so a figure always agrees with its flag.
 - The bending is judged all along the hull. The chart names the whole meter nearest its peak.
-  Where it's over the limit, however slightly or briefly, the curve goes at least a dot past the line.
+  Wherever it's over the limit, however slightly, the curve goes at least a dot past the line.
 - A stage that overfills or overdraws a compartment, or outruns a pump, is kept as entered and
   flagged, and fails the plan. While the contents don't fit, no depth or bending is shown.
 - A starting load that doesn't fit is refused.

@@ -148,7 +148,7 @@ the screen or the printout stop at the text, before it reaches the terminal.
   that a passing plan's proposal still passes, and leaves less ballast. A proposal from a later stage
   on is compared in the same way, over the last one or two of three short stages. Where the loader
   changes holds, it's compared in steps of 100 t over two short stages, and of 500 t over three full
-  holds. So it's only tested that the search counts that hour.
+  holds. So it's only tested that the search counts the hour of changing holds.
 - Which job each practice plan has, the figures in its line, and that the line is always shown.
 - That `t` names the first stage with several holds, and `b` and `f` the stages that the loader fails.
 - That Enter accepts a proposal, and Esc declines it.
