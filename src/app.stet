@@ -238,6 +238,8 @@ pub fn App.cancel(edit self) {
 
 // The trainee may not have meant this key as Esc, so it says what was lost.
 pub fn App.drop_for_unused_key(edit self) {
+  claim identical(self, App { ..old self, mode: :browsing, notice: @notice })
+
   lost = if @mode is :reviewing(_) { "proposal" } else { "entry" }
   @notice = "That key isn't used here, and counts as Esc, so the {lost} was dropped."
   @cancel()
