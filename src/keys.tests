@@ -2,6 +2,11 @@
 import ./limits
 import ./plan { Plan, Stage }
 import ./practice { exercises }
+import ./test_helpers/screens { Window, after_bursts, app_after }
+import ./test_helpers/keyboard {
+  backspace, ctrl_a, ctrl_h, ctrl_l, delete, down, escape, f1, insert, left, mouse_click,
+  mouse_wheel, pasted, right, shift_down, shift_tab, tab, up,
+}
 import ./view
 
 // Each row has its hours and then its eight compartments. The start's hours are 0.
@@ -89,12 +94,13 @@ type Action =
 fn keys_for(action: Action) -> Text {
   match action {
     :go(rows, columns) => {
-      (vertical, sideways) = (if rows < 0 { "A" } else { "B" }, if columns < 0 { "D" } else { "C" })
-      "\x1b[{vertical}".repeat(rows.abs()) + "\x1b[{sideways}".repeat(columns.abs())
+      (vertical, sideways) =
+        (if rows < 0 { up } else { down }, if columns < 0 { left } else { right })
+      vertical.repeat(rows.abs()) + sideways.repeat(columns.abs())
     }
-    :enter(number) => "{number}\r\x1b"  // Escape drops an entry that was refused.
-    :type_and_cancel(number) => "{number}\x1b"
-    :delete => "\x1b[3~"
+    :enter(number) => "{number}\r{escape}"  // Escape drops an entry that was refused.
+    :type_and_cancel(number) => "{number}{escape}"
+    :delete => delete
     :add => "a"
     :remove => "x"
     :earlier => "["
@@ -180,11 +186,6 @@ fn expect_shown(paper: Paper, screen: Str, verdict: Str, selected: Int) {
   )
 }
 
-fn screen_after(edit session: ui.Session, edit app: App, keys: Str) -> Text {
-  session.send_keys(keys, uses_alt: false)
-  session.render((edit provider) => with ui.View = edit provider { view.show(edit app) }).text()
-}
-
 // Copies a proposal's ballast from the screen, and checks that the tanks and pumps can manage it.
 fn Paper.with_ballast_from(self, screen: Str) -> Paper {
   var proposed = self
@@ -203,23 +204,23 @@ fn Paper.with_ballast_from(self, screen: Str) -> Paper {
 }
 
 fn play(actions: [Action]) {
-  var app = App.new(), session = ui.Session.new((80, 70))
+  var window = Window((80, 70))
   var paper = Paper.new(0), earlier = List<Paper>()
-  _ = screen_after(edit session, edit app, "")
+  _ = window.draw()
   for action in actions {
     before = paper
     paper.apply(action)
-    var screen = screen_after(edit session, edit app, keys_for(action))
+    var screen = window.press(keys_for(action)).text()
     if action is :propose(accepts, is_from_selection) and screen.lines()[0].contains("Proposal") {
       proposed = paper.with_ballast_from(screen)
       expect_shown(proposed, screen, screen.lines()[0], paper.row)
-      expect_printed(paper, app)
+      expect_printed(paper, window.app)
       if is_from_selection { expect proposed.rows[..paper.row] == paper.rows[..paper.row] }
       expect screen.contains(" from stage {paper.row} on") == (is_from_selection and paper.row > 1)
 
       // The keys that edit are pressed too, and have to do nothing.
-      answer = if accepts { "\r" } else { "\x1b" }
-      screen = screen_after(edit session, edit app, "7ax[]tnubf\x1b[3~{answer}")
+      answer = if accepts { "\r" } else { escape }
+      screen = window.press("7ax[]tnubf{delete}{answer}").text()
       if accepts { paper = proposed }
     }
 
@@ -232,7 +233,7 @@ fn play(actions: [Action]) {
     expect_shown(paper, screen, screen.lines()[0], paper.row)
   }
 
-  expect_printed(paper, app)
+  expect_printed(paper, window.app)
 }
 
 fn expect_printed(paper: Paper, app: App) {
@@ -294,7 +295,7 @@ test "a cell is set only to the number that all of the typing spells" (strokes: 
     }
 
     if stroke is :paste(_) | :paste_other(_) {
-      keys += "\x1b[200~{text}\x1b[201~"
+      keys += pasted(text)
       typed += unicode.trim(text)
     } else if not typed.is_empty() or not commands.contains(text) {
       keys += text
@@ -304,19 +305,9 @@ test "a cell is set only to the number that all of the typing spells" (strokes: 
     if typed.is_blank() { typed.clear() }
   }
 
-  var app = App.new(), session = ui.Session.new((80, 24)), paper = Paper.new(0)
+  var paper = Paper.new(0)
   if typed.to_int() is some(number) { paper.write(number) }
-  session.send_keys("{keys}\r")
-  _ = session.render((edit provider) => with ui.View = edit provider { handle(edit app) })
-  expect app.sheet.plan == paper.as_plan()
-}
-
-// Sends each burst of keys as one read from the terminal.
-fn App.after(self, bursts: [Str]) -> App {
-  var app = self, session = ui.Session.new((80, 24))
-  for keys in bursts { session.send_keys(keys, uses_alt: false) }
-  _ = session.render((edit provider) => with ui.View = edit provider { handle(edit app) })
-  app
+  expect after_bursts(App.new(), ["{keys}\r"]).sheet.plan == paper.as_plan()
 }
 
 // Whether Esc and these are how a terminal sends a key of the table's, or the mouse. Those that
@@ -336,16 +327,16 @@ fn may_spell_known_key(keys: Str) -> Bool {
 fn expect_escape_counts(app: App, keys: [Char]) {
   spelled = keys.map(char => "{char}")
   if may_spell_known_key(spelled.join("")) { return }
-  rushed = app.after(["\x1b" + spelled.join("")])
+  rushed = after_bursts(app, [escape + spelled.join("")])
   expect List.filled_by(keys.size + 1, lost => lost).any(lost => {
-    paused = app.after(["\x1b", spelled[lost..].join("")])
+    paused = after_bursts(app, [escape, spelled[lost..].join("")])
     lost != 1 and (rushed.sheet, rushed.mode) == (paused.sheet, paused.mode)
   })
 }
 
 // A short plan, with a half-typed entry or under a proposal.
 fn awaiting_enter() -> App {
-  app = App.new().after([each("xxx12", "xxxb")])
+  app = app_after(each("xxx12", "xxxb"))
   expect app.mode is :typing(_) | :reviewing(_)
   app
 }
@@ -382,7 +373,7 @@ test "a special key that the table doesn't use counts as Esc" {
 
   // Insert, F5, Shift-Delete, Ctrl-Up, Shift-Enter and the cursor's position.
   for keys in ["[2~", "[15~", "[3;2~", "[1;5A", "[13;2u", "[5;5R"] {
-    after = app.after(["\x1b{keys}\r"])
+    after = after_bursts(app, ["{escape}{keys}\r"])
     expect after.mode is :browsing and after.sheet == app.sheet
   }
 }
@@ -402,62 +393,64 @@ test "no special key loses an entry or a proposal without saying so" {
   app = awaiting_enter()
   lost = if app.mode is :typing(_) { "entry" } else { "proposal" }
   for keys in special_keys() {
-    after = app.after(["\x1b{keys}"])
+    after = after_bursts(app, ["{escape}{keys}"])
     if after.mode is :browsing and after.sheet.plan == app.sheet.plan {
       expect after.notice.contains("the {lost} was dropped")
     }
   }
 
-  expect app.after(["\x1b"]).notice == ""
+  expect after_bursts(app, [escape]).notice == ""
 }
 
 // Browsing, typing a good entry and a bad one, reviewing, reading the help and being asked to quit.
 fn in_any_mode() -> App {
-  App.new().after(["xxx\x1b[C", each("", "12", "-", "b", "?", "q")])
+  after_bursts(App.new(), ["xxx{right}", each("", "12", "-", "b", "?", "q")])
 }
 
 test "Shift-Tab does just what Left does" {
   app = in_any_mode()
-  expect app.after([each("\x1b[Z", "\x1b[9;2u")]) == app.after(["\x1b[D"])
+  shift_tab_by_number = "{escape}[9;2u"
+  expect after_bursts(app, [each(shift_tab, shift_tab_by_number)]) == after_bursts(app, [left])
 }
 
 test "Backspace does the same however the terminal sends it" (actions: Actions) {
   edits = actions.filter(action => action is not :propose(_, _)).map(keys_for)
-  app = in_any_mode().after([edits.join(""), each("", "605")])
-  expect app.after(["\x08"]) == app.after(["\x7f"])
+  app = after_bursts(in_any_mode(), [edits.join(""), each("", "605")])
+  expect after_bursts(app, [ctrl_h]) == after_bursts(app, [backspace])
 }
 
 test "the mouse, Delete and Ctrl with another letter leave a proposal or an entry alone" {
   app = awaiting_enter()
-  for keys in ["\x1b[<0;9;9M\x1b[<0;9;9m", "\x1b[<65;9;9M", "\x1b[3~", "\x01", "\x0c"] {
-    after = app.after([keys])
+  for keys in [mouse_click, mouse_wheel, delete, ctrl_a, ctrl_l] {
+    after = after_bursts(app, [keys])
     expect (after.sheet, after.mode) == (app.sheet, app.mode)
   }
 }
 
 test "only y, n and Esc answer the question" (strokes: List<Stroke>, actions: Actions) {
-  var app = App.new().after(["4000\r\x1b[B\x1b[C"]), session = ui.Session.new((80, 24))
-  before = app
-  _ = screen_after(edit session, edit app, each("q", ";"))
+  before = app_after("4000\r{down}{right}")
+  var window = Window(app: before)
+  _ = window.press(each("q", ";"))
 
   typed = strokes.map(stroke => match stroke {
     :digit(digit) => "{digit}"
     :key(char) => "{char}"
-    :paste(digit) => "\x1b[200~{digit}y\x1b[201~"
-    :paste_other(char) => "\x1b[200~{char}\x1b[201~"
+    :paste(digit) => pasted("{digit}y")
+    :paste_other(char) => pasted("{char}")
   })
 
-  // The last few are Backspace, F1, Shift-Down and Insert.
-  others: List<Text> = ["\r", "q", ";", "Y", "\t", "\x7f", "\x1bOP", "\x1b[b", "\x1b[2~"]
+  others: List<Text> = ["\r", "q", ";", "Y", tab, backspace, f1, shift_down, insert]
   for keys in typed.first_items(10) + actions.map(keys_for) + others {
-    if keys is "y" | "υ" | "n" | "ν" or keys.ends_with("\x1b") { continue }
-    expect screen_after(edit session, edit app, keys).contains("Quit? Nothing is saved.")
-    expect not session.has_quit()
+    if keys is "y" | "υ" | "n" | "ν" or keys.ends_with(escape) { continue }
+    expect window.press(keys).text().contains("Quit? Nothing is saved.")
+    expect not window.session.has_quit()
   }
 
-  _ = screen_after(edit session, edit app, each("n", "ν", "\x1b"))
-  expect not session.has_quit() and app.mode is :browsing and app.sheet == before.sheet
-  expect app.after(["u"]).sheet == App.new().sheet
+  _ = window.press(each("n", "ν", escape))
+  expect not window.session.has_quit()
+    and window.app.mode is :browsing
+    and window.app.sheet == before.sheet
+  expect after_bursts(window.app, ["u"]).sheet == App.new().sheet
 }
 
 type Narrow = Int where 1 <= it <= 79
@@ -465,23 +458,23 @@ type Short = Int where 1 <= it <= 23
 type SmallWindow = narrow(Narrow) | short(Short)
 
 test "while the window is too small, nothing that's pressed changes anything" (
-  window: SmallWindow,
+  small: SmallWindow,
   actions: Actions,
 ) {
   // Browsing, typing, reviewing, reading the help and being asked about quitting.
   opening = each("", "12", "nn6000\rb", "?", "q")
-  var app = App.new(), session = ui.Session.new((80, 24))
-  _ = screen_after(edit session, edit app, opening)
-  expect opening.is_empty() or app.mode is not :browsing
+  var window = Window()
+  _ = window.press(opening)
+  expect opening.is_empty() or window.app.mode is not :browsing
 
-  before = (app.sheet, app.mode)
-  session.resize(match window {
+  before = (window.app.sheet, window.app.mode)
+  window.session.resize(match small {
     :narrow(columns) => (columns, 24)
     :short(rows) => (80, rows)
   })
 
   for keys in actions.map(keys_for) + ["\r"] {
-    _ = screen_after(edit session, edit app, keys)
-    expect (app.sheet, app.mode) == before
+    _ = window.press(keys)
+    expect (window.app.sheet, window.app.mode) == before
   }
 }

@@ -2,6 +2,7 @@
 import sockets { FakeSignals }
 import system { FakeEnv, FakeLog, FakeStdin, FakeStdout }
 import unix { FakeTerminal }
+import ./test_helpers/keyboard { ctrl_c, escape }
 
 with Env = FakeEnv.new(),
   Log = FakeLog.new(),
@@ -20,7 +21,7 @@ test "q and y quit, and the terminal is put back" {
 
 test "the accepted plan is printed at the end, and a proposal isn't" {
   run_as_written()
-  (typed, verdict) = each(("nb\rqy", "PASSES"), ("nb\x03", "FAILS at stage 2"))
+  (typed, verdict) = each(("nb\rqy", "PASSES"), ("nb{ctrl_c}", "FAILS at stage 2"))
   Stdin.after(1s, typed)
   _ = main()
   expect Stdout.out.contains("\nStart       0     0     0     0     0  2500  4000  2500  9000")
@@ -30,14 +31,15 @@ test "the accepted plan is printed at the end, and a proposal isn't" {
 // Keys that are pressed during a search for ballast reach the program together.
 test "Esc drops a proposal or an entry, even when the next key is right behind it" {
   run_as_written()
-  (typed, printed) = each(("b\x1bnb\rqy", "\nPASSES\n"), ("12\x1b34\rqy", "\n   1  6   +34!"))
+  (typed, printed) =
+    each(("b{escape}nb\rqy", "\nPASSES\n"), ("12{escape}34\rqy", "\n   1  6   +34!"))
   Stdin.after(1s, typed)
   expect main() == 0 and Stdout.out.contains(printed)
 }
 
 test "Ctrl-C isn't a success" {
   run_as_written()
-  Stdin.after(1s, each("\x03", "q\x03"))
+  Stdin.after(1s, each(ctrl_c, "q{ctrl_c}"))
   expect main() == 130
 }
 

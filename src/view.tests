@@ -1,29 +1,13 @@
-// A Session runs the view with no terminal.
 import ./charts { Crossings, crossings }
 import ./plan { Hours, Move }
-
-const up = "\x1b[A"
-const down = "\x1b[B"
-const right = "\x1b[C"
-const left = "\x1b[D"
-const home = "\x1b[H"
-const end = "\x1b[F"
-const delete = "\x1b[3~"
-const backspace = "\x7f"
-const ctrl_h = "\x08"
-const shift_tab = "\x1b[Z"
-const insert = "\x1b[2~"
-const escape = "\x1b"
-
-fn frame_after(typed: Str, size: (Int, Int) = (80, 24)) -> Frame {
-  var app = App.new(), session = ui.Session.new(size)
-  _ = session.render((edit provider) => with ui.View = edit provider { show(edit app) })
-  session.send_keys(typed, uses_alt: false)
-  session.render((edit provider) => with ui.View = edit provider { show(edit app) })
+import ./test_helpers/screens {
+  Window, after_bursts, app_after, frame_after, hours_after, screen_after, single_spaced,
+  table_after,
 }
-
-// The screen's words, with one space between each two, whatever line they're on.
-fn screen_after(typed: Str) -> Text { frame_after(typed).text().words().list().join(" ") }
+import ./test_helpers/keyboard {
+  backspace, ctrl_h, delete, down, end, escape, home, insert, left, pasted, right, shift_tab, up,
+}
+import ./test_helpers/typed_plans { entering, pouring }
 
 test "the table shows each stage's entries, results and flags" {
   screen = screen_after("")
@@ -75,18 +59,18 @@ test "all twelve problems of a stage can be read, and the plan is as entered" {
 }
 
 test "sentences that fit take two lines, and leave the table all of its rows" {
-  lines = frame_after(each("", "\x1b[A", "\x1b[B", "5", "q")).text().lines()
+  lines = frame_after(each("", up, down, "5", "q")).text().lines()
   expect lines[19].starts_with("   5  6") and lines[20].starts_with("A") and lines.size == 24
 }
 
 test "a long entry leaves room for its hint, and never pushes out its own row" {
   expect screen_after("{right.repeat(6)}{"1".repeat(70)}").contains("up to 2400 t in 6 h.")
-  expect screen_after("\x1b[200~{"1\n".repeat(500)}\x1b[201~").contains("1 6 ##### · · · +6000")
+  expect screen_after(pasted("1\n".repeat(500))).contains("1 6 ##### · · · +6000")
 }
 
 // Enters the same stage `count` times, and checks the screen with the last one selected.
 fn expect_every_reason_shown(hours: Hours, moves: [Move; 8], count: Size, size: (Int, Int)) {
-  var app = App.new().after(["nnx"]), session = ui.Session.new(size)
+  var app = app_after("nnx")
   for _ in 0..count {
     app.add_stage()
     app.move_selection(0, -8)
@@ -97,8 +81,9 @@ fn expect_every_reason_shown(hours: Hours, moves: [Move; 8], count: Size, size: 
   }
 
   entered = app.sheet
-  frame = session.render((edit provider) => with ui.View = edit provider { show(edit app) })
-  screen = frame.text().words().list().join(" ")
+  var window = Window(size, app)
+  frame = window.draw()
+  screen = single_spaced(frame.text())
   condition = limits.conditions(entered.plan)[count]
   for found in condition.problems {
     expect screen.contains(words.problem(found, entered.plan, count, condition))
@@ -106,7 +91,7 @@ fn expect_every_reason_shown(hours: Hours, moves: [Move; 8], count: Size, size: 
 
   expect frame.text().lines().any(line => line.starts_with("{count}".pad_start(4) + " "))
   expect screen.contains(" of 19 h: NOT READY")
-  expect screen.ends_with("? help q quit") and app.sheet == entered
+  expect screen.ends_with("? help q quit") and window.app.sheet == entered
 }
 
 type FewStages = Int where 1 <= it <= 8
@@ -141,10 +126,9 @@ test "a small window asks for more room" {
 }
 
 test "a small window doesn't accept a proposal that it can't show, but q still quits" {
-  var app = App.new(), session = ui.Session.new((79, 24))
-  session.send_keys("b\rq")
-  _ = session.render((edit provider) => with ui.View = edit provider { show(edit app) })
-  expect app.sheet.plan == exercises[0].plan and session.has_quit()
+  var window = Window((79, 24))
+  _ = window.press("b\rq")
+  expect window.app.sheet.plan == exercises[0].plan and window.session.has_quit()
 }
 
 test "Enter sets a cell, and every later stage follows" {
@@ -192,7 +176,7 @@ test "an entry that's refused says why, changes nothing and stays" {
     (left, "100", "A stage takes 1 to 99 hours."),
     (up, "6001", "Hold 5 holds 0 to 6000 t."),
     (up, "-1", "Hold 5 holds 0 to 6000 t."),
-    ("\x1b[A\x1b[D", "5", "The start takes no time."),
+    (up + left, "5", "The start takes no time."),
   )
   expect screen_after("{place}{typed}\r").contains(reason)
   expect screen_after("{place}{typed}{down}{escape}") == screen_after(place)
@@ -205,12 +189,12 @@ test "a slip in a number is refused, and doesn't make another number" {
 }
 
 test "a number may be pasted, in whole or in part" {
-  typed = each("\x1b[200~1500\r\n\x1b[201~", "1\x1b[200~50\x1b[201~0")
+  typed = each(pasted("1500\r\n"), "1{pasted("50")}0")
   expect screen_after("{typed}\r") == screen_after("1500\r")
 }
 
 test "a space of any width doesn't count before an entry, or around a paste" {
-  typed = each("\u{2000}\x1b[200~1\x1b[201~", "\x1b[200~\u{a0}1\u{a0}\x1b[201~")
+  typed = each("\u{2000}{pasted("1")}", pasted("\u{a0}1\u{a0}"))
   expect screen_after("{typed}\r") == screen_after("1\r")
   expect screen_after("\u{2000}α") == screen_after("a")
 }
@@ -246,7 +230,7 @@ test "the brackets load a stage's grain earlier or later" {
   expect screen_after("{right.repeat(5)}-9\r]").contains("1 6 · · · +6000 · -9 -800 -500")
   expect screen_after("]").contains("2 6 · · · · +6000 -500")
   expect screen_after("][") == screen_after("")
-  expect screen_after(each("[", "\x1b[A]", "\x1b[F]")).contains("only change places with another")
+  expect screen_after(each("[", "{up}]", "{end}]")).contains("only change places with another")
 }
 
 test "a bracket that changes no entry moves the selection, and adds nothing to undo" {
@@ -271,14 +255,6 @@ test "b shows a proposal beside the trainee's figures, and Escape drops it" {
   expect screen_after("nb{escape}{down}") == screen_after("n{down}")
 }
 
-// The keys of one burst reach the program together, as they do if pressed during a search.
-fn App.after(self, bursts: [Str]) -> App {
-  var app = self, session = ui.Session.new((80, 24))
-  for keys in bursts { session.send_keys(keys, uses_alt: false) }
-  _ = session.render((edit provider) => with ui.View = edit provider { show(edit app) })
-  app
-}
-
 // Enters twenty stages of two hours, four for each hold from the bow, and selects stage 5.
 fn twenty_stages() -> Text {
   var keys = "nnx"
@@ -293,17 +269,17 @@ fn twenty_stages() -> Text {
 
 test "a declined proposal isn't accepted when [, b and Enter follow the Esc closely" {
   set_time_limit(120s)
-  entered = App.new().after([twenty_stages()])
-  meant = entered.after(["[b\r"]).sheet.plan
+  entered = app_after(twenty_stages())
+  meant = after_bursts(entered, ["[b\r"]).sheet.plan
   expect meant.stages[3].moves[..5] == [0, 0, 0, 1500, 0]
   expect meant.stages[4].moves[..5] == [0, 0, 0, 0, 1500]
 
-  expect entered.after(["b", "{escape}[", "b", "\r"]).sheet.plan == meant
-  expect entered.after(["b", "{escape}[b", "\r"]).sheet.plan == entered.sheet.plan
+  expect after_bursts(entered, ["b", "{escape}[", "b", "\r"]).sheet.plan == meant
+  expect after_bursts(entered, ["b", "{escape}[b", "\r"]).sheet.plan == entered.sheet.plan
 }
 
 test "Esc declines a proposal when [ or O, and then Enter, are right behind it" {
-  plan = App.new().after(["{down}b{escape}{each("[", "O")}\r"]).sheet.plan
+  plan = app_after("{down}b{escape}{each("[", "O")}\r").sheet.plan
   for stage in plan.stages { expect stage.moves[5..] == [-500, -800, -500] }
 }
 
@@ -381,7 +357,7 @@ test "going back from the question keeps the plan, the selected cell and undo" {
   frame = frame_after("q200\rq{escape}")
   expect frame.runs() == frame_after("").runs() and ui.highlighted_text(frame).contains("·")
 
-  keys = "4000\r{each(";n", ";ν", "q\x1b")}"
+  keys = "4000\r{each(";n", ";ν", "q{escape}")}"
   expect screen_after(keys).contains("Filled from the bow")
   expect screen_after(keys).contains("1 6 +4000! ·")
   expect frame_after("{keys}u").runs() == frame_after("").runs()
@@ -411,13 +387,14 @@ test "whatever keys are pressed, the selected row shows the tons entered" (
   extra_columns: u8,
   extra_rows: u8,
 ) {
-  var app = App.new(), session = ui.Session.new((80 + extra_columns % 60, 24 + extra_rows % 30))
+  var window = Window((80 + extra_columns % 60, 24 + extra_rows % 30))
   typing = "0123456789+-.,ο".char_list().map(char => tui.Event.key(:char(char), :plain))
-  _ = session.render((edit provider) => with ui.View = edit provider { show(edit app) })
+  _ = window.draw()
   for choice in choices.first_items(40) {
-    events = session.active_events() + typing
-    session.send_event(events[choice % events.size])
-    frame = session.render((edit provider) => with ui.View = edit provider { show(edit app) })
+    events = window.session.active_events() + typing
+    window.session.send_event(events[choice % events.size])
+    frame = window.draw()
+    app = window.app
     total = "{tons_entered(app.shown_sheet())}"
     if app.mode is :reading_help { continue }
     label = if app.sheet.row == 0 { "Start" } else { "{app.sheet.row}".pad_start(4) + " " }
@@ -426,12 +403,6 @@ test "whatever keys are pressed, the selected row shows the tons entered" (
     expect cells.words().list().reversed().get(3)
       == if total.size < (min(frame.columns, 116) - 8) / 12 { total } else { "#####" }
   }
-}
-
-// The keys that replace a plan's only stage with these, each given as its hours and its tons.
-fn entering(stages: [[Int; 9]]) -> Text {
-  rows = stages.map(stage => "a{left.repeat(8)}{stage.map(number => "{number}").join(right)}\r")
-  "x{rows.join("")}"
 }
 
 fn all_holds_at_once() -> Text {
@@ -493,10 +464,6 @@ test "the part cargo has its own job, which undo brings back" {
     .contains("Part cargo PASSES Cargo 0 of 18000 t, ballast 9000 t, time 6 of 11 h: NOT READY")
 }
 
-fn hours_after(typed: Str) -> List<Hours> {
-  App.new().after([typed]).sheet.plan.stages.map(stage => stage.hours)
-}
-
 test "t sets the shortest hours, and one u undoes it however often it was pressed" {
   expect hours_after(each("t", "τ")) == [3, 4, 4, 4, 4]
   expect screen_after("t").contains(
@@ -527,7 +494,7 @@ test "t and b make the better order ready to sail, and one more hour spoils that
   late = "ntb\r{end}{left}5\r"
   expect screen_after(late)
     .contains("PASSES Cargo 30000 of 30000 t, ballast 0 t, time 20 of 19 h: NOT READY")
-  expect printout(App.new().after(["{late}uqy"])).ends_with("\n{ready_in_full}\nPASSES")
+  expect printout(app_after("{late}uqy")).ends_with("\n{ready_in_full}\nPASSES")
 }
 
 test "a proposal empties the tanks, and leaves the hours alone" {
@@ -537,13 +504,8 @@ test "a proposal empties the tanks, and leaves the hours alone" {
 }
 
 test "the shortest hours may be too few for the ballast that an order of holds needs" {
-  stages = [5, 1, 2, 3, 4].map(hold => {
-    var stage = [6, 0, 0, 0, 0, 0, -500, -800, -500]
-    stage[6 - hold] = 6000
-    stage
-  })
-
-  hurried = "nn{entering(stages)}tb\r"
+  stages = [5, 1, 2, 3, 4].map(hold => (hold, 6, -500, -800, -500))
+  hurried = "nn{pouring(stages)}tb\r"
   expect screen_after(hurried).contains("Your own plan FAILS at stages 1, 2 Cargo")
 
   four_hours_each = "{hurried}{home}{down}{left.repeat(8)}4\rb\r"
@@ -567,7 +529,7 @@ test "a passing part cargo gets a proposal that makes it ready to sail" {
   ready = "Cargo 18000 of 18000 t, ballast 0 t, time 11 of 11 h: READY TO SAIL"
   expect hours_after(timed) == [3, 4, 4] and screen_after(timed).contains("PASSES {laden}")
   expect screen_after("{timed}b").contains("Proposal PASSES {ready}")
-  expect printout(App.new().after(["{timed}b"])).ends_with("\n{laden}\nPASSES")
+  expect printout(app_after("{timed}b")).ends_with("\n{laden}\nPASSES")
   expect screen_after("{timed}b\r").contains("Part cargo PASSES {ready}")
   expect screen_after("{timed}b\rn")
     .contains("bow FAILS at stages 1, 2, 3, 4 Cargo 30000 of 30000 t, ballast 0 t, time 30 of 19 h")
@@ -575,8 +537,7 @@ test "a passing part cargo gets a proposal that makes it ready to sail" {
 }
 
 test "b changes nothing where only the loader fails, and says that ballast can't mend it" {
-  app = App.new().after([all_holds_at_once()])
-  expect app.after(["b\r"]).sheet == app.sheet
+  expect app_after("{all_holds_at_once()}b\r").sheet == app_after(all_holds_at_once()).sheet
   expect screen_after("{all_holds_at_once()}b").contains(
     "No better ballast was found. The loader fails stage 1, and ballast can't mend that. b ballast"
   )
@@ -585,22 +546,13 @@ test "b changes nothing where only the loader fails, and says that ballast can't
 test "whatever else b answers, it names the stages that the loader fails" {
   warning = "The loader fails stage 1, and ballast can't mend that."
   (typed, answer) = each(
-    ("n\x1b[D2\rb", "aren't enough. {warning}"),
-    ("\x1b[D2\rb", "aren't enough. {warning} Try another order of holds"),
-    ("\x1b[D2\rb\rb", "No better ballast was found. {warning} Try another order of holds"),
+    ("n{left}2\rb", "aren't enough. {warning}"),
+    ("{left}2\rb", "aren't enough. {warning} Try another order of holds"),
+    ("{left}2\rb\rb", "No better ballast was found. {warning} Try another order of holds"),
     ("1\rb", "the grain doesn't fit at stage 5. {warning}"),
   )
   screen = screen_after(typed)
   expect screen.contains(answer) and not screen.lower_ascii().contains("passes")
-}
-
-// The start and each stage, as the table shows them, with one space between each two words.
-fn table_after(typed: Str) -> List<Text> {
-  lines = frame_after(typed).text().lines().map(line => line.words().list().join(" "))
-  headings = lines.find_where(line => line.starts_with("Stage h")) else panic("there's no table")
-  footer = lines.find_where(line => line.starts_with("After") or line.starts_with("At start"))
-    else panic("the table has no footer")
-  lines[headings + 1..footer]
 }
 
 test "f proposes from the selected stage on, wherever the selection goes afterward" {
@@ -616,7 +568,7 @@ test "f proposes from the selected stage on, wherever the selection goes afterwa
   accepted = "{asked}{end}f{home}\r"
   expect screen_after(accepted).contains("poor ballast PASSES {ready_in_full}")
   expect table_after(accepted)
-    == table_after(asked).map(line => line.replace("*", " ").words().list().join(" "))
+    == table_after(asked).map(line => single_spaced(line.replace("*", " ")))
   expect table_after("{accepted}u") == table_after("nt")
   expect screen_after("{accepted}u")
     .contains("FAILS at stage 2 Cargo 30000 of 30000 t, ballast 0 t, time 19 of 19 h")
@@ -690,8 +642,8 @@ test "f says why it has nothing to offer, and changes nothing" {
   )
   expect screen_after("{typed}f").contains(answer)
 
-  app = App.new().after([typed])
-  expect app.after(["f\r"]).sheet == app.sheet and app.after(["fu"]).sheet == app.after(["u"]).sheet
+  expect app_after("{typed}f\r").sheet == app_after(typed).sheet
+  expect app_after("{typed}fu").sheet == app_after("{typed}u").sheet
 }
 
 test "f is typed during an entry, and does nothing under a proposal" {
@@ -700,15 +652,6 @@ test "f is typed during an entry, and does nothing under a proposal" {
   expect screen_after("5{key}\r").contains("Type a whole number")
   expect screen_after("5{key}\r{escape}") == screen_after("")
   expect screen_after("ntb{end}{key}") == screen_after("ntb{end}")
-}
-
-// Stages that each pour 6000 t, given as the hold's number, the hours, and Aft, Mid and Fore.
-fn pouring(stages: [(Int, Int, Int, Int, Int)]) -> Text {
-  entering(stages.map(((hold, hours, aft, mid, fore)) => {
-    var stage = [hours, 0, 0, 0, 0, 0, aft, mid, fore]
-    stage[6 - hold] = 6000
-    stage
-  }))
 }
 
 test "a stern that's too shallow while the loader changes holds fails its stage, and b mends it" {
@@ -730,7 +673,7 @@ test "a stern that's too shallow while the loader changes holds fails its stage,
     "bow. While the loader changes holds, the stern is only 3.33 m deep. b ballast"
   )
 
-  printed = printout(App.new().after([typed]))
+  printed = printout(app_after(typed))
   expect printed.contains("\n   3  4!+6000 ") and printed.count("!") == 1
   expect printed.ends_with("\n{not_ready}\nFAILS at stage 3")
   expect screen_after("{typed}b\r").contains("plan PASSES {ready_in_full}")
