@@ -1,8 +1,9 @@
-import ./charts { crossings }
 import ./ship { Load }
-import ./profile
+import ./test_helpers/chart_reader { Crossings, crossings }
+import ./test_helpers/keyboard { down, right }
+import ./test_helpers/screens { frame_after }
 
-fn afloat_with(load: Load) -> Afloat { Afloat.new(profile.Profile.new(load)) }
+fn afloat_with(load: Load) -> Afloat { Afloat.new(Profile.new(load)) }
 
 fn outline_of(load: Load, rows: Size) -> Outline {
   Outline.new(Frame.new((80, rows)), Dots.new(80, rows), afloat_with(load))
@@ -111,5 +112,17 @@ test "it does so at every size, even if the bending is over only between two who
         expect_crossings([0, 0, tons, 2095, 0, 2000, 4000, 1000], columns, half_height)
       }
     }
+  }
+}
+
+test "the curve goes past a limit's line at 103% and 107%, and not at 97%" {
+  size = each((80, 24), (120, 40))
+  for (typed, label, crossed) in [
+    (down.repeat(3), "sags 107%", Crossings { below: true }),
+    ("", "hogs 103%", Crossings { above: true }),
+    ("{right.repeat(5)}-200{right}-900{right}-1500\r", "hogs 97%", Crossings {}),
+  ] {
+    screen = frame_after(typed, size).text()
+    expect screen.contains(label) and crossings(screen) == crossed
   }
 }

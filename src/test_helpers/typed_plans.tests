@@ -15,3 +15,15 @@ pub fn pouring(stages: [(Int, Int, Int, Int, Int)]) -> Text {
     stage
   }))
 }
+
+pub fn all_holds_at_once() -> Text {
+  "nn" + entering([[99, 6000, 6000, 6000, 6000, 6000, -2500, -4000, -2500]])
+}
+
+// Fills these holds for "Part cargo", with idle pumps and the shortest hours.
+pub fn timed_part_cargo(holds: [Int; 3] = [3, 1, 4]) -> Text {
+  "nnn{pouring(holds.map(hold => (hold, 6, 0, 0, 0)))}t"
+}
+
+// The job's line for a full cargo that takes all of its time.
+pub const ready_in_full = "Cargo 30000 of 30000 t, ballast 0 t, time 19 of 19 h: READY TO SAIL"

@@ -1,0 +1,24 @@
+// Windows of different sizes.
+import ../practice { exercises }
+import ../test_helpers/screens { Window, frame_after, screen_after }
+
+test "the smallest window opens with both pictures, the start and all five stages" {
+  screen = screen_after("")
+  for shown in [
+    "3.15 m!", "6.31 m", "ballast Aft", "hog limit", "sag limit", "Start 0", "After 1",
+  ] {
+    expect screen.contains(shown)
+  }
+
+  for total in [13_200, 17_400, 21_600, 25_800, 30_000] { expect screen.contains("-500 {total} ") }
+}
+
+test "a small window asks for more room" {
+  expect frame_after("", each((79, 24), (80, 23))).text().contains("at least 80 by 24")
+}
+
+test "a small window doesn't accept a proposal that it can't show, but q still quits" {
+  var window = Window((79, 24))
+  _ = window.press("b\rq")
+  expect window.app.sheet.plan == exercises[0].plan and window.session.has_quit()
+}
