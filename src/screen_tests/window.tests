@@ -1,6 +1,11 @@
 // Windows of different sizes.
 import ../practice { exercises }
+import ../test_helpers/random_keys { Actions, keys_for }
 import ../test_helpers/screens { Window, frame_after, screen_after }
+
+type Narrow = Int where 1 <= it <= 79
+type Short = Int where 1 <= it <= 23
+type SmallWindow = narrow(Narrow) | short(Short)
 
 test "the smallest window opens with both pictures, the start and all five stages" {
   screen = screen_after("")
@@ -21,4 +26,26 @@ test "a small window doesn't accept a proposal that it can't show, but q still q
   var window = Window((79, 24))
   _ = window.press("b\rq")
   expect window.app.sheet.plan == exercises[0].plan and window.session.has_quit()
+}
+
+test "while the window is too small, nothing that's pressed changes anything" (
+  small: SmallWindow,
+  actions: Actions,
+) {
+  // Browsing, typing, reviewing, reading the help and being asked about quitting.
+  opening = each("", "12", "nn6000\rb", "?", "q")
+  var window = Window()
+  _ = window.press(opening)
+  expect opening.is_empty() or window.app.mode is not :browsing
+
+  before = (window.app.sheet, window.app.mode)
+  window.session.resize(match small {
+    :narrow(columns) => (columns, 24)
+    :short(rows) => (80, rows)
+  })
+
+  for keys in actions.map(keys_for) + ["\r"] {
+    _ = window.press(keys)
+    expect (window.app.sheet, window.app.mode) == before
+  }
 }

@@ -70,3 +70,10 @@ pub fn table_after(typed: Str) -> List<Text> {
 pub fn hours_after(typed: Str) -> List<Hours> {
   app_after(typed).sheet.plan.stages.map(stage => stage.hours)
 }
+
+// A short plan, with a half-typed entry or under a proposal. The test runs once for each.
+pub fn awaiting_enter() -> App {
+  app = app_after(each("xxx12", "xxxb"))
+  expect app.mode is :typing(_) | :reviewing(_)
+  app
+}

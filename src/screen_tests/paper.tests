@@ -1,13 +1,13 @@
 // Plays keys on the real screen and on a paper table, and compares the two after each one.
-import ./limits
-import ./plan { Plan, Stage }
-import ./practice { exercises }
-import ./test_helpers/screens { Window, after_bursts, app_after }
-import ./test_helpers/keyboard {
-  backspace, ctrl_a, ctrl_h, ctrl_l, delete, down, escape, f1, insert, left, mouse_click,
-  mouse_wheel, pasted, right, shift_down, shift_tab, tab, up,
-}
-import ./view
+import unicode
+import ../app { App }
+import ../limits
+import ../plan { Plan, Stage }
+import ../practice { exercises }
+import ../test_helpers/keyboard { delete, escape, pasted }
+import ../test_helpers/random_keys { Action, Actions, Stroke, keys_for }
+import ../test_helpers/screens { Window, after_bursts }
+import ../view
 
 // Each row has its hours and then its eight compartments. The start's hours are 0.
 data Paper { rows: List<[Int; 9]>, row: Int = 1, column: Int = 1, exercise: Int }
@@ -71,44 +71,6 @@ fn Paper.count_hours(edit self) {
     }
 
     @rows[at][0] = hours
-  }
-}
-
-type Typed = Int where -10_000 <= it <= 10_000
-type Steps = Int where -8 <= it <= 8
-
-type Action =
-  | go(Steps, Steps)
-  | enter(Typed)
-  | type_and_cancel(Typed)
-  | delete
-  | add
-  | remove
-  | earlier
-  | later
-  | shortest_hours
-  | next_plan
-  | undo
-  | propose(accepts: Bool, is_from_selection: Bool)
-
-fn keys_for(action: Action) -> Text {
-  match action {
-    :go(rows, columns) => {
-      (vertical, sideways) =
-        (if rows < 0 { up } else { down }, if columns < 0 { left } else { right })
-      vertical.repeat(rows.abs()) + sideways.repeat(columns.abs())
-    }
-    :enter(number) => "{number}\r{escape}"  // Escape drops an entry that was refused.
-    :type_and_cancel(number) => "{number}{escape}"
-    :delete => delete
-    :add => "a"
-    :remove => "x"
-    :earlier => "["
-    :later => "]"
-    :shortest_hours => "t"
-    :next_plan => "n"
-    :undo => "u"
-    :propose(_, is_from_selection) => if is_from_selection { "f" } else { "b" }
   }
 }
 
@@ -241,7 +203,8 @@ fn expect_printed(paper: Paper, app: App) {
   expect_shown(paper, printed, printed.lines().last() else "", paper.rows.size - 1)
 }
 
-type Actions = List<Action> where it.size <= 30
+// The keys that do something else when no entry has been begun, in both alphabets.
+const commands = "bftaxnuq[]?βφταχνθ;"
 
 test "whatever is done, the screen and the printout match a table kept on paper" (
   actions: Actions,
@@ -250,7 +213,7 @@ test "whatever is done, the screen and the printout match a table kept on paper"
   play(actions)
 }
 
-test "they match through every kind of edit, and back" {
+test "the screen and the paper table match through every kind of edit, and back" {
   edits: List<Action> = [
     :next_plan,
     :go(1, 6),
@@ -279,13 +242,6 @@ test "they match through every kind of edit, and back" {
   play(edits + List.filled(edits.size, Action.undo))
 }
 
-type Digit = Int where 0 <= it <= 9
-type Printable = Char where not it.is_unsafe_to_print()
-type Stroke = digit(Digit) | key(Printable) | paste(Digit) | paste_other(Printable)
-
-// The keys that do something else when no entry has been begun, in both alphabets.
-const commands = "bftaxnuq[]?βφταχνθ;"
-
 test "a cell is set only to the number that all of the typing spells" (strokes: List<Stroke>) {
   var keys = "", typed = ""
   for stroke in strokes.first_items(5) {
@@ -308,173 +264,4 @@ test "a cell is set only to the number that all of the typing spells" (strokes: 
   var paper = Paper.new(0)
   if typed.to_int() is some(number) { paper.write(number) }
   expect after_bursts(App.new(), ["{keys}\r"]).sheet.plan == paper.as_plan()
-}
-
-// Whether Esc and these are how a terminal sends a key of the table's, or the mouse. Those that
-// end in ~ or u go by their numbers, so some are left to a plain test.
-fn may_spell_known_key(keys: Str) -> Bool {
-  if keys.starts_with("[<") or (keys.starts_with("[M") and keys.size >= 5) { return true }
-  rest = keys.strip_prefix("[") else keys.strip_prefix("O") else return false
-  ending = rest.get(rest.bytes.skip(0, ascii_set("0123456789;:"))) else return false
-  "ABCDFH~".has(ending)
-    or keys.starts_with("[Z")
-    or (ending == 'u' and rest[0] != 'u')
-    or (ending == 'M' and keys[0] == 'O')
-}
-
-// The keys do what they would have after a pause, except that the first few may be lost with the
-// Esc. A lone [ is never lost, or the b behind it would make the declined proposal again.
-fn expect_escape_counts(app: App, keys: [Char]) {
-  spelled = keys.map(char => "{char}")
-  if may_spell_known_key(spelled.join("")) { return }
-  rushed = after_bursts(app, [escape + spelled.join("")])
-  expect List.filled_by(keys.size + 1, lost => lost).any(lost => {
-    paused = after_bursts(app, [escape, spelled[lost..].join("")])
-    lost != 1 and (rushed.sheet, rushed.mode) == (paused.sheet, paused.mode)
-  })
-}
-
-// A short plan, with a half-typed entry or under a proposal.
-fn awaiting_enter() -> App {
-  app = app_after(each("xxx12", "xxxb"))
-  expect app.mode is :typing(_) | :reviewing(_)
-  app
-}
-
-// The keys that can follow Esc in a terminal's sequence.
-const sequence_leads = "[O]P_^X"
-
-type Ascii = u8 where 32 <= it <= 126
-type Rushed = ascii(Ascii) | digit(Digit) | other(Printable) | enter
-
-test "Esc counts, whatever keys come right behind it" (rest: List<Rushed>) {
-  set_time_limit(120s)
-  keys = rest.first_items(5).map(key => match key {
-    :ascii(byte) => Char(byte)
-    :digit(digit) => Char(u8(48 + digit))
-    :other(char) => char
-    :enter => '\r'
-  })
-
-  app = awaiting_enter()
-  expect_escape_counts(app, keys)
-  for lead in sequence_leads.chars { expect_escape_counts(app, [lead] + keys) }
-}
-
-test "Esc counts before any two keys that begin a sequence, and Enter" {
-  app = awaiting_enter()
-  for lead in sequence_leads.chars {
-    for byte in 32..127 { expect_escape_counts(app, [lead, Char(u8(byte)), '\r']) }
-  }
-}
-
-test "a special key that the table doesn't use counts as Esc" {
-  app = awaiting_enter()
-
-  // Insert, F5, Shift-Delete, Ctrl-Up, Shift-Enter and the cursor's position.
-  for keys in ["[2~", "[15~", "[3;2~", "[1;5A", "[13;2u", "[5;5R"] {
-    after = after_bursts(app, ["{escape}{keys}\r"])
-    expect after.mode is :browsing and after.sheet == app.sheet
-  }
-}
-
-// What terminals send behind an Esc for their special keys, with and without Shift, Alt or Ctrl.
-fn special_keys() -> List<Text> {
-  var found = List<Text>()
-  for lead in ["[", "O", "[[", "[1;2", "[1;3", "[1;5"] {
-    for letter in 'A'..='Z' { found += ["{lead}{letter}", "{lead}{letter.lower_ascii()}"] }
-  }
-
-  for number in 1..=34 { found += ["[{number}~", "[{number};2~", "[{number};5~"] }
-  found
-}
-
-test "no special key loses an entry or a proposal without saying so" {
-  app = awaiting_enter()
-  lost = if app.mode is :typing(_) { "entry" } else { "proposal" }
-  for keys in special_keys() {
-    after = after_bursts(app, ["{escape}{keys}"])
-    if after.mode is :browsing and after.sheet.plan == app.sheet.plan {
-      expect after.notice.contains("the {lost} was dropped")
-    }
-  }
-
-  expect after_bursts(app, [escape]).notice == ""
-}
-
-// Browsing, typing a good entry and a bad one, reviewing, reading the help and being asked to quit.
-fn in_any_mode() -> App {
-  after_bursts(App.new(), ["xxx{right}", each("", "12", "-", "b", "?", "q")])
-}
-
-test "Shift-Tab does just what Left does" {
-  app = in_any_mode()
-  shift_tab_by_number = "{escape}[9;2u"
-  expect after_bursts(app, [each(shift_tab, shift_tab_by_number)]) == after_bursts(app, [left])
-}
-
-test "Backspace does the same however the terminal sends it" (actions: Actions) {
-  edits = actions.filter(action => action is not :propose(_, _)).map(keys_for)
-  app = after_bursts(in_any_mode(), [edits.join(""), each("", "605")])
-  expect after_bursts(app, [ctrl_h]) == after_bursts(app, [backspace])
-}
-
-test "the mouse, Delete and Ctrl with another letter leave a proposal or an entry alone" {
-  app = awaiting_enter()
-  for keys in [mouse_click, mouse_wheel, delete, ctrl_a, ctrl_l] {
-    after = after_bursts(app, [keys])
-    expect (after.sheet, after.mode) == (app.sheet, app.mode)
-  }
-}
-
-test "only y, n and Esc answer the question" (strokes: List<Stroke>, actions: Actions) {
-  before = app_after("4000\r{down}{right}")
-  var window = Window(app: before)
-  _ = window.press(each("q", ";"))
-
-  typed = strokes.map(stroke => match stroke {
-    :digit(digit) => "{digit}"
-    :key(char) => "{char}"
-    :paste(digit) => pasted("{digit}y")
-    :paste_other(char) => pasted("{char}")
-  })
-
-  others: List<Text> = ["\r", "q", ";", "Y", tab, backspace, f1, shift_down, insert]
-  for keys in typed.first_items(10) + actions.map(keys_for) + others {
-    if keys is "y" | "υ" | "n" | "ν" or keys.ends_with(escape) { continue }
-    expect window.press(keys).text().contains("Quit? Nothing is saved.")
-    expect not window.session.has_quit()
-  }
-
-  _ = window.press(each("n", "ν", escape))
-  expect not window.session.has_quit()
-    and window.app.mode is :browsing
-    and window.app.sheet == before.sheet
-  expect after_bursts(window.app, ["u"]).sheet == App.new().sheet
-}
-
-type Narrow = Int where 1 <= it <= 79
-type Short = Int where 1 <= it <= 23
-type SmallWindow = narrow(Narrow) | short(Short)
-
-test "while the window is too small, nothing that's pressed changes anything" (
-  small: SmallWindow,
-  actions: Actions,
-) {
-  // Browsing, typing, reviewing, reading the help and being asked about quitting.
-  opening = each("", "12", "nn6000\rb", "?", "q")
-  var window = Window()
-  _ = window.press(opening)
-  expect opening.is_empty() or window.app.mode is not :browsing
-
-  before = (window.app.sheet, window.app.mode)
-  window.session.resize(match small {
-    :narrow(columns) => (columns, 24)
-    :short(rows) => (80, rows)
-  })
-
-  for keys in actions.map(keys_for) + ["\r"] {
-    _ = window.press(keys)
-    expect (window.app.sheet, window.app.mode) == before
-  }
 }
