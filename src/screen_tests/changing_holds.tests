@@ -52,6 +52,16 @@ test "bending that's too hard while the loader changes holds fails its stage" {
   expect screen.contains("While the loader changes holds, the hull sags to 104% of its limit.")
 }
 
+test "a stage that fails both while the loader changes holds and at its end gives both" {
+  typed = "nn" + pouring([(1, 3, -500, -800, -500), (2, 4, -1200, -800, -500)])
+  expect table_after(typed)[2] == "2 4! · · · +6000 · -1200 -800 -500 16700 2.30! 8.42! 71%"
+  expect screen_after(typed).contains(
+    "Stage 2: 6.11 m down by the bow. The stern is shallower than 3.50 m. "
+      + "The bow is deeper than 8.00 m. "
+      + "While the loader changes holds, the stern is only 2.97 m deep. b ballast"
+  )
+}
+
 test "while the loader changes holds, a pump moves only what it can't in the other hours" {
   for (aft, stern) in [(-1000, "3.48"), (-959, "3.49")] {
     screen = screen_after(hurried_part_cargo(last_aft: aft))

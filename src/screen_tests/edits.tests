@@ -1,5 +1,5 @@
 // The keys that change the plan at one press, and undo.
-import ../test_helpers/keyboard { delete, down, end, left, right, up }
+import ../test_helpers/keyboard { delete, down, end, left, right, tab, up }
 import ../test_helpers/screens { hours_after, screen_after }
 
 test "Delete clears a cell, and u undoes each change in turn" {
@@ -38,4 +38,9 @@ test "n goes round the practice plans, and can be undone" {
   expect screen_after("nnnn").contains("Filled from the bow")
   expect screen_after("5\rnu") == screen_after("5\r")
   expect screen_after("nnnu").contains("Your own plan")  // Part cargo begins with the same entries.
+}
+
+test "n says how to get the last plan back" {
+  expect screen_after("nn100{tab}200{tab}300\rn")
+    .contains("This is another practice plan. Press u to get the last one back.")
 }

@@ -1,5 +1,5 @@
 // Typing a number into a cell.
-import ../test_helpers/keyboard { backspace, down, end, escape, left, pasted, right, up }
+import ../test_helpers/keyboard { backspace, down, end, escape, left, pasted, right, tab, up }
 import ../test_helpers/screens { screen_after }
 
 test "Enter sets a cell, and every later stage follows" {
@@ -15,6 +15,10 @@ test "moving sets a cell too, and Escape leaves it as it was" {
   expect screen_after("λ{backspace}") == screen_after("") and screen_after(" ") == screen_after("")
 }
 
+test "Tab sets a cell, and goes on to the next" {
+  expect screen_after("nn100{tab}200{tab}300\r").contains("1 6 +100! +200! +300! · ·")
+}
+
 test "the hours and the starting load can be changed" {
   expect screen_after("{left}1\r").contains("1 1 · · · · +6000! -500! -800! -500!")
   expect screen_after("{up}250\r").contains("Start 250 0 0 0 0 2500 4000 2500 9250")
@@ -23,6 +27,13 @@ test "the hours and the starting load can be changed" {
 test "typing shows what the tank has, and what its pump can do" {
   expect screen_after("{down}{right.repeat(6)}-")
     .contains("Mid tank has 3200 of 4000 t before this stage. Its pump moves up to 2400 t in 6 h.")
+}
+
+test "typing the hours or a starting load says what the cell takes" {
+  expect screen_after("{left}7")
+    .contains("7_ Hours that the stage takes. In a longer stage, the pumps can move more.")
+  expect screen_after("{left}7{escape}{right}{up}7")
+    .contains("7_ Tons at the start. Hold 5 holds up to 6000 t.")
 }
 
 test "an entry that's refused says why, changes nothing and stays" {

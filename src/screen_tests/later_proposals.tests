@@ -1,6 +1,8 @@
 // The proposals that f makes, from the selected stage on.
 import ../test_helpers/keyboard { delete, down, end, escape, home, left, right, up }
-import ../test_helpers/screens { app_after, frame_after, screen_after, single_spaced, table_after }
+import ../test_helpers/screens {
+  app_after, ballast_after, frame_after, screen_after, single_spaced, table_after,
+}
 import ../test_helpers/typed_plans { all_holds_at_once, ready_in_full, timed_part_cargo }
 
 test "f proposes from the selected stage on, wherever the selection goes afterward" {
@@ -32,6 +34,28 @@ test "on the start or stage 1, f does just what b does" {
 
   expect table_after("nt{place}{key}\r") == table_after("ntb\r")
   expect table_after("nt{place}{key}\r")[1].words().get(8) == "-1200"
+}
+
+test "b may round an odd entry, and f from the next stage keeps it and makes up for it" {
+  whole = "nt{right.repeat(5)}-437\rb\r"
+  expect screen_after(whole).contains(ready_in_full)
+  expect ballast_after(whole) == [
+    (-400, -1200, -500),
+    (-500, -1200, 400),
+    (-600, -800, -900),
+    (-500, -800, -1000),
+    (-500, 0, -500),
+  ]
+
+  later = "{whole}u{down}f\r"
+  expect screen_after(later).contains(ready_in_full)
+  expect ballast_after(later) == [
+    (-437, -800, -500),
+    (-100, -1600, 100),
+    (-900, -800, -900),
+    (-500, -800, -700),
+    (-563, 0, -500),
+  ]
 }
 
 test "f pumps only in the remaining stages, and the whole plan decides that the cargo is exact" {

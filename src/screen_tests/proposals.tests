@@ -1,6 +1,6 @@
 // The proposals that b makes.
 import ../test_helpers/keyboard { delete, down, escape, left }
-import ../test_helpers/screens { app_after, hours_after, screen_after }
+import ../test_helpers/screens { app_after, ballast_after, hours_after, screen_after }
 import ../test_helpers/typed_plans { all_holds_at_once }
 
 test "b shows a proposal beside the trainee's figures, and Escape drops it" {
@@ -39,6 +39,18 @@ test "a proposal says when ballast isn't enough" {
   expect screen_after("b\rb").contains("No better ballast was found.")
   expect screen_after("1\rb").contains("the grain doesn't fit at stage 5.")
   expect screen_after("xxxxx6000\rb").contains("The starting load is yours to correct.")
+}
+
+test "where no ballast passes, b proposes the one that fails least" {
+  expect screen_after("tb\r")
+    .contains("FAILS at stages 3, 4 Cargo 30000 of 30000 t, ballast 1100 t")
+  expect ballast_after("tb\r") == [
+    (-100, -500, -900),
+    (100, -1300, -1200),
+    (-300, -1200, -400),
+    (-900, -1000, 0),
+    (-900, 0, 700),
+  ]
 }
 
 test "b changes nothing where only the loader fails, and says that ballast can't mend it" {

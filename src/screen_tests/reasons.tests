@@ -1,7 +1,7 @@
 // The sentences under the table, and the room that they take.
 import ../limits
 import ../plan { Hours, Move }
-import ../test_helpers/keyboard { down, left, pasted, right, up }
+import ../test_helpers/keyboard { down, end, left, pasted, right, up }
 import ../test_helpers/screens { Window, app_after, frame_after, screen_after, single_spaced }
 import ../words
 
@@ -53,6 +53,15 @@ test "all twelve problems of a stage can be read, and the plan is as entered" {
   expect screen.contains("Start 0 0 0 0 0 2500 4000 2500 9000")
   expect screen.contains("1 1 {"+9999!".repeat(8)}88992")
   expect screen.contains("Cargo 49995 of 30000 t, ballast 38997 t, time 1 of 19 h: NOT READY")
+}
+
+test "a stage that doesn't fit has no pictures, and says what's over full" {
+  screen = screen_after("1\r{end}")
+  expect screen.contains(
+    "NOT READY There's no picture, since a compartment is over full or below empty. ─"
+  )
+  expect screen.contains("After 5 6001!")
+  expect screen.contains("Stage 5: can't be loaded. Hold 5 is 1 t over full. b ballast")
 }
 
 test "every reason why a stage fails is on the screen, with the stage's own row" (

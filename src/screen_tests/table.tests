@@ -1,8 +1,8 @@
 // The table's figures, and moving about in it.
 import extra/tui
 import ../app { Sheet }
-import ../test_helpers/keyboard { down, end, home, left, right, up }
-import ../test_helpers/screens { Window, screen_after }
+import ../test_helpers/keyboard { down, end, home, left, page_down, page_up, right, up }
+import ../test_helpers/screens { Window, app_after, frame_after, screen_after }
 
 // Adds up the table's entries one at a time, as a trainee would.
 fn tons_entered(sheet: Sheet) -> Int {
@@ -13,6 +13,9 @@ fn tons_entered(sheet: Sheet) -> Int {
 
   tons
 }
+
+// The row under the stages, in the smallest window.
+fn footer_after(typed: Str) -> Text { frame_after(typed).text().lines()[20].trim_end() }
 
 test "the table shows each stage's entries, results and flags" {
   screen = screen_after("")
@@ -39,6 +42,21 @@ test "the selection stops at the table's edges" {
 test "a long plan scrolls to the selected stage" {
   screen = screen_after("a".repeat(60))
   expect screen.contains(" 61 6 · ") and screen.contains("above") and not screen.contains("Start 0")
+}
+
+test "Page Down and Page Up move five rows, and the footer counts the rows out of sight" {
+  at_five = "nn{"a".repeat(11)}{home}{page_down}"
+  expect app_after(at_five).sheet.row == 5
+  expect footer_after(at_five).starts_with("After 5 ")
+    and footer_after(at_five).ends_with(" 2 above, 5 below")
+
+  at_end = at_five + page_down.repeat(2)
+  expect app_after(at_end).sheet.row == 12 and app_after(at_end + page_up).sheet.row == 7
+
+  at_start = at_end + page_up.repeat(3)
+  expect app_after(at_start).sheet.row == 0
+  expect footer_after(at_start).starts_with("At start ")
+    and footer_after(at_start).ends_with(" 0 above, 7 below")
 }
 
 test "whatever keys are pressed, the selected row shows the tons entered" (

@@ -18,6 +18,12 @@ test "the smallest window opens with both pictures, the start and all five stage
   for total in [13_200, 17_400, 21_600, 25_800, 30_000] { expect screen.contains("-500 {total} ") }
 }
 
+test "a window wider than 116 columns shows nothing more" {
+  (wide, widest_used) = (frame_after("", (200, 40)), frame_after("", (116, 40)))
+  expect wide.text().lines().map(line => line.trim_end())
+    == widest_used.text().lines().map(line => line.trim_end())
+}
+
 test "a small window asks for more room" {
   expect frame_after("", each((79, 24), (80, 23))).text().contains("at least 80 by 24")
 }

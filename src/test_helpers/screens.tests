@@ -71,6 +71,12 @@ pub fn hours_after(typed: Str) -> List<Hours> {
   app_after(typed).sheet.plan.stages.map(stage => stage.hours)
 }
 
+// Each stage's Aft, Mid and Fore.
+pub fn ballast_after(typed: Str) -> List<(Int, Int, Int)> {
+  app_after(typed).sheet.plan.stages
+    .map(stage => (Int(stage.moves[5]), Int(stage.moves[6]), Int(stage.moves[7])))
+}
+
 // A short plan, with a half-typed entry or under a proposal. The test runs once for each.
 pub fn awaiting_enter() -> App {
   app = app_after(each("xxx12", "xxxb"))
