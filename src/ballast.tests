@@ -9,7 +9,7 @@ fn flagged(checked: Plan) -> List<Size> {
   limits.flagged_rows(rows)
 }
 
-// How many rows fail, where an hour of changing holds counts as a row of its own.
+// How many rows the table fails, where an hour of changing holds counts as a row of its own.
 fn failure_count(checked: Plan) -> Int {
   limits.conditions(checked).sum(row => {
     hours = row.problems.count(found => found is :while_changing_holds(_))
@@ -101,20 +101,9 @@ fn plan_from(sketches: [Sketch]) -> Plan {
   drawn
 }
 
-// How many stages fail, and then how many tons differ from the wanted ballast.
-fn score(candidate: Plan, wanted: Plan) -> (Int, Int) {
-  var tons = 0
-  for at, stage in candidate.stages {
-    for place in 5..8 {
-      tons += (stage.moves[place] - wanted.stages[at].moves[place]).abs()
-    }
-  }
-
-  (failure_count(candidate), tons)
-}
-
-// A plain model for two stages, which tries every pair of tank levels in whole coarse steps.
-fn best_score(wanted: Plan) -> (Int, Int) {
+// A plainer model, for two stages from full tanks and a cargo that isn't exact. It tries every pair
+// of tank levels in whole coarse steps.
+fn best_rank_of_pairs(wanted: Plan) -> Rank {
   var levels = List<[Int; 3]>()
   for aft in 0..=2500 by coarse_step {
     for mid in 0..=4000 by coarse_step {
@@ -128,44 +117,44 @@ fn best_score(wanted: Plan) -> (Int, Int) {
     load
   }))
 
-  failures = loads.map(choices => choices.map(start => flagged(Plan { start }).size))
-  var best = (Int.max_value(), 0), known = Map<Contents, Int>()
+  ranks = loads.map(choices => choices.map(load => rank_of_load(load)))
+  var best = Rank { failures: Int.max_value() }, known = Map<Contents, Rank>()
   for i, first in levels {
     for j, second in levels {
       path = [[2500, 4000, 2500], first, second]
-      var tons = 0, is_pumpable = true
+      var rank = ranks[0][i].plus(ranks[1][j]), is_pumpable = true
       for at, stage in wanted.stages {
         for tank, rate in [300, 400, 300] {
           moved = path[at + 1][tank] - path[at][tank]
           is_pumpable = is_pumpable and moved.abs() <= rate * stage.hours
-          tons += (moved - stage.moves[5 + tank]).abs()
+          rank.tons_changed += (moved - stage.moves[5 + tank]).abs()
         }
       }
 
       if not is_pumpable { continue }
-      var failed = failures[0][i] + failures[1][j]
-      if judged_hour(wanted, 1, loads[0][i], loads[1][j]) is some(start) {
-        failed += known.get_or_insert_by(start, () => flagged(Plan { start }).size)
+      if load_after_changing_holds(wanted, 1, loads[0][i], loads[1][j]) is some(contents) {
+        rank = rank.plus(known.get_or_insert_by(contents, () => rank_of_load(contents)))
       }
 
-      best = min(best, (failed, tons))
+      best = min(best, rank)
     }
   }
 
   best
 }
 
-test "no ballast on the grid does better than the proposal" (sketches: [Sketch; 2]) {
+test "no ballast in steps of 500 t ranks above the proposal, over two long stages" (
+  sketches: [Sketch; 2],
+) {
   var wanted = plan_from(sketches)
 
   // In these hours every pump moves whole steps, so the search's grid is the model's.
   for edit stage in wanted.stages { stage.hours = stage.hours.round_up(5) }
 
   wanted = pumping.as_far_as_possible(wanted)
-  (failed, tons) = score(propose(wanted, unmet_job, step: coarse_step), wanted)
-  (fewest_failed, fewest_tons) = best_score(wanted)
-  expect failed == fewest_failed
-  expect failed > 0 or tons == fewest_tons
+  (proposal, best) = (propose(wanted, unmet_job, step: coarse_step), best_rank_of_pairs(wanted))
+  expect rank_of(proposal, wanted, false) == best
+  expect failure_count(proposal) == best.failures
 }
 
 test "the search's own answer is pumpable, and no worse than the plan" (sketches: [Sketch; 4]) {
@@ -225,11 +214,24 @@ fn plan_near_limits(water: Water, pours: [Pour], hours: Hours) -> Plan {
   drawn
 }
 
-// Stages failed, thousandths past the limits, ballast left if the cargo is exact, and tons changed.
-// NOTES.md ranks them in that order.
-type Rank = (Int, Int, Int, Int)
+// NOTES.md ranks proposals by these, in this order. Less is better.
+data Rank {
+  failures: Int = 0,
+  excess: Int = 0,        // in thousandths of each limit
+  ballast_left: Int = 0,  // which counts only if the cargo is exact
+  tons_changed: Int = 0,
+}
 
-fn plus(a: Rank, b: Rank) -> Rank { (a.0 + b.0, a.1 + b.1, a.2 + b.2, a.3 + b.3) }
+Rank is Ordered
+
+fn Rank.plus(self, other: Rank) -> Rank {
+  Rank {
+    failures: @failures + other.failures,
+    excess: @excess + other.excess,
+    ballast_left: @ballast_left + other.ballast_left,
+    tons_changed: @tons_changed + other.tons_changed,
+  }
+}
 
 // Goes by the flags and by the limits in plain numbers, and not by the search's own measure.
 fn rank_of_load(load: ship.Load) -> Rank {
@@ -253,12 +255,17 @@ fn rank_of_load(load: ship.Load) -> Rank {
     excess += ((figure - limit).abs() * 1000).ceil_div(limit)
   }
 
-  (if condition.passes() { 0 } else { 1 }, excess, 0, 0)
+  Rank { failures: if condition.passes() { 0 } else { 1 }, excess }
 }
 
 // What's aboard after the hour of changing holds, if stage `at` has one and a pump runs in it. The
 // tanks go from `before` to `after`, and each pump does all that it can in the other hours.
-fn judged_hour(wanted: Plan, at: Int, before: Contents, after: Contents) -> Contents? {
+fn load_after_changing_holds(
+  wanted: Plan,
+  at: Int,
+  before: Contents,
+  after: Contents,
+) -> Contents? {
   (last, stage) = (try wanted.stages.get(at - 1), wanted.stages[at])
   hold = try stage.moves[..5].find_where(tons => tons != 0)
   if stage.moves[..5].count(tons => tons != 0) > 1 { return none }
@@ -274,18 +281,22 @@ fn judged_hour(wanted: Plan, at: Int, before: Contents, after: Contents) -> Cont
   if contents == before { none } else { contents }
 }
 
-// That hour ranks like a stage of its own.
+// The hour of changing holds ranks like a stage of its own.
 fn rank_of(candidate: Plan, wanted: Plan, is_cargo_exact: Bool) -> Rank {
-  left = candidate.contents_by_row()[candidate.stages.size][5..].sum()
-  var rank: Rank = (0, 0, if is_cargo_exact { left } else { 0 }, score(candidate, wanted).1)
   rows = candidate.contents_by_row()
-  for at in 0..candidate.stages.size {
-    rank = plus(rank, rank_of_load(rows[at + 1]))
-    if judged_hour(candidate, at, rows[at], rows[at + 1]) is some(contents) {
-      rank = plus(rank, rank_of_load(contents))
+  var rank = Rank {}
+  for at, stage in candidate.stages {
+    for tank in 5..8 {
+      rank.tons_changed += (stage.moves[tank] - wanted.stages[at].moves[tank]).abs()
+    }
+
+    rank = rank.plus(rank_of_load(rows[at + 1]))
+    if load_after_changing_holds(candidate, at, rows[at], rows[at + 1]) is some(contents) {
+      rank = rank.plus(rank_of_load(contents))
     }
   }
 
+  if is_cargo_exact { rank.ballast_left = rows[candidate.stages.size][5..].sum() }
   rank
 }
 
@@ -316,7 +327,7 @@ fn best_rank_from(
   step: Int,
   anchor_of: fn(Int) -> Int,
 ) -> Rank {
-  var reached = Map<Contents, Rank>.of_pairs([(wanted.start, (0, 0, 0, 0))])
+  var reached = Map<Contents, Rank>.of_pairs([(wanted.start, Rank {})])
   for at, stage in wanted.stages {
     planned = wanted.contents_by_row()[at + 1]
     from = wanted.contents_by_row()[anchor_of(at + 1)]
@@ -332,21 +343,24 @@ fn best_rank_from(
             if at + 1 < first_stage and after != planned { continue }
             var rank = copy so_far
             for tank in 5..8 {
-              rank.3 += (after[tank] - before[tank] - stage.moves[tank]).abs()
+              rank.tons_changed += (after[tank] - before[tank] - stage.moves[tank]).abs()
             }
 
-            if judged_hour(wanted, at, before, after) is some(contents) {
-              rank = plus(rank, known.get_or_insert_by(contents, () => rank_of_load(contents)))
+            if load_after_changing_holds(wanted, at, before, after) is some(contents) {
+              rank = rank.plus(known.get_or_insert_by(contents, () => rank_of_load(contents)))
             }
 
-            if is_cargo_exact and at == wanted.stages.size - 1 { rank.2 = aft + mid + fore }
+            if is_cargo_exact and at == wanted.stages.size - 1 {
+              rank.ballast_left = aft + mid + fore
+            }
+
             next[after] = min(rank, next.get(after) else rank)
           }
         }
       }
     }
 
-    reached = Map.of_pairs(next.map((after, rank) => (after, plus(rank, rank_of_load(after)))))
+    reached = Map.of_pairs(next.map((after, rank) => (after, rank.plus(rank_of_load(after)))))
   }
 
   reached.values().min() else panic("the plan itself can be reached")
@@ -374,7 +388,7 @@ test "no ballast in steps of 100 t ranks above the proposal, with time to fill a
   wanted = plan_near_limits(Water { aft: 1237, mid: 911, fore: 2463 }, [pour], 10)
   is_exact = each(false, true)
   rank = rank_of(propose(wanted, job_for(wanted, is_exact)), wanted, is_exact)
-  expect flagged(wanted) == [1] and rank.0 == failures
+  expect flagged(wanted) == [1] and rank.failures == failures
   expect rank == best_rank(wanted, is_exact)
 }
 
@@ -507,7 +521,7 @@ data Filling { choice: u8, hours_saved: Saved, ballast: [Pumped; 3] }
 
 type Saved = Int where 0 <= it <= 3
 
-test "nor in coarse steps, when full holds are poured against the clock" (
+test "no ballast in steps of 500 t ranks above the proposal, when full holds are poured in a hurry" (
   fillings: [Filling; 3],
   is_exact: Bool,
 ) {
