@@ -22,23 +22,53 @@ pub fn End.depth(self, depths: Depths) -> Int {
   }
 }
 
+// A limit that the ship breaks.
+pub type Breach = too_deep(End) | too_shallow(End) | bends_too_hard
+
+pub data Afloat { load: Load, depths: Depths, peak: Peak }
+
+pub fn Afloat.new(load: Load) -> Afloat {
+  claim if result.breaches().is_empty() { is_safe(load) }
+  claim if is_clearly_safe(load) { result.breaches().is_empty() }
+
+  profile = Profile.new(load)
+  afloat = Afloat { load, depths: profile.depths, peak: profile.peak() }
+  prove if afloat.peak.moment.abs() <= max_bending {
+    every meter in 0..180 { hull.meter_is_within(load, meter, max_bending) }
+  }
+
+  proof if is_clearly_safe(load) {
+    afloat.peak.is_barely_over(load, max_bending - peak_rounding)
+  }
+
+  afloat
+}
+
+pub fn Afloat.breaches(self) -> List<Breach> {
+  var breaches = List<Breach>()
+  for end in End.all {
+    depth = end.depth(@depths)
+    if depth > max_depth_cm * depth_units_per_cm { breaches.push(:too_deep(end)) }
+    if depth < end.min_depth_cm * depth_units_per_cm { breaches.push(:too_shallow(end)) }
+  }
+
+  if @peak.moment.abs() > max_bending { breaches.push(:bends_too_hard) }
+  breaches
+}
+
+pub fn Afloat.breaks_depth_limit(self, end: End) -> Bool {
+  @breaches().any(breach => breach == :too_deep(end) or breach == :too_shallow(end))
+}
+
 pub type Problem =
   | does_not_fit(Compartment)
   | outruns_pump(Compartment)
   | works_several_holds
   | outruns_loader(hours_needed: Int)
-  | too_deep(End)
-  | too_shallow(End)
-  | bends_too_hard
-  | while_changing_holds(Condition)  // the ship after that hour, which breaks a limit
+  | breaks_limit(Breach)
+  | while_changing_holds(Afloat)  // the ship after that hour, which breaks a limit
 
 pub fn Problem.is_with_loader(self) -> Bool { self is :works_several_holds | :outruns_loader(_) }
-
-pub data Afloat { load: Load, depths: Depths, peak: Peak }
-
-pub fn Afloat.new(profile: Profile) -> Afloat {
-  Afloat { load: profile.load, depths: profile.depths, peak: profile.peak() }
-}
 
 // The ship at one row of the table. It has no depth or bending if its contents can't be carried.
 pub data Condition { contents: Contents, afloat: Afloat?, problems: List<Problem> }
@@ -139,18 +169,6 @@ fn loader_problems(previous: Stage?, stage: Stage) -> List<Problem> {
   if needed > stage.hours { [:outruns_loader(needed)] } else { [] }
 }
 
-fn limit_problems(afloat: Afloat) -> List<Problem> {
-  var problems = List<Problem>()
-  for end in End.all {
-    depth = end.depth(afloat.depths)
-    if depth > max_depth_cm * depth_units_per_cm { problems.push(:too_deep(end)) }
-    if depth < end.min_depth_cm * depth_units_per_cm { problems.push(:too_shallow(end)) }
-  }
-
-  if afloat.peak.moment.abs() > max_bending { problems.push(:bends_too_hard) }
-  problems
-}
-
 // How far the ship is past its limits, in thousandths of each. The search for ballast steers by
 // this.
 pub fn overshoot(profile: Profile) -> Int {
@@ -181,16 +199,12 @@ fn condition_of(contents: Contents) -> Condition {
     return Condition { contents, afloat: none, problems }
   }
 
-  afloat = Afloat.new(Profile.new(load))
-  prove if afloat.peak.moment.abs() <= max_bending {
-    every meter in 0..180 { hull.meter_is_within(load, meter, max_bending) }
+  afloat = Afloat.new(load)
+  Condition {
+    contents,
+    afloat,
+    problems: afloat.breaches().map(breach => Problem.breaks_limit(breach)),
   }
-
-  proof if is_clearly_safe(contents) {
-    afloat.peak.is_barely_over(load, max_bending - peak_rounding)
-  }
-
-  Condition { contents, afloat, problems: limit_problems(afloat) }
 }
 
 // Judges the ship after the hour of changing holds, if this row has one in which a pump runs.
@@ -213,8 +227,10 @@ fn hour_problems(plan: Plan, row: Size, before: Contents, after: Contents) -> Li
   }
 
   if during == before { return [] }
-  condition = condition_of(during)
-  if condition.passes() { [] } else { [:while_changing_holds(condition)] }
+
+  // Each level lies between two that fit, so it fits too.
+  afloat = Afloat.new(during)
+  if afloat.breaches().is_empty() { [] } else { [:while_changing_holds(afloat)] }
 }
 
 // The ship's condition at the start, and then after each stage.

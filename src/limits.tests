@@ -1,27 +1,33 @@
-fn problems_with(contents: Contents) -> List<Problem> { condition_of(contents).problems }
+// Every problem of a load that fits is a broken limit.
+fn breaches_of(load: Load) -> List<Breach> {
+  condition_of(load).problems.map(found => {
+    :breaks_limit(breach) = found else panic("that isn't a broken limit")
+    breach
+  })
+}
 
 const in_ballast: Load = [0, 0, 0, 0, 0, 2500, 4000, 2500]
 
 test "the ship passes in ballast, and when full of grain" {
-  expect problems_with(in_ballast) == []
-  expect problems_with([6000, 6000, 6000, 6000, 6000, 0, 0, 0]) == []
+  expect breaches_of(in_ballast) == []
+  expect breaches_of([6000, 6000, 6000, 6000, 6000, 0, 0, 0]) == []
 }
 
 test "each limit is flagged" {
-  expect problems_with(ship.no_load) == [:too_shallow(:aft), :too_shallow(:fore)]
-  expect problems_with([0, 0, 0, 6000, 6000, 2500, 4000, 2500])
+  expect breaches_of(ship.no_load) == [:too_shallow(:aft), :too_shallow(:fore)]
+  expect breaches_of([0, 0, 0, 6000, 6000, 2500, 4000, 2500])
     == [:too_shallow(:aft), :too_deep(:fore)]
-  expect problems_with([6000, 6000, 0, 0, 0, 0, 0, 2500]) == [:too_shallow(:fore)]
-  expect problems_with([6000, 6000, 6000, 6000, 6000, 500, 0, 0]) == [:too_deep(:aft)]
-  expect problems_with([6000, 0, 0, 0, 6000, 0, 0, 0]) == [:bends_too_hard]
-  expect problems_with([0, 6000, 6000, 6000, 0, 0, 0, 0]) == [:bends_too_hard]
+  expect breaches_of([6000, 6000, 0, 0, 0, 0, 0, 2500]) == [:too_shallow(:fore)]
+  expect breaches_of([6000, 6000, 6000, 6000, 6000, 500, 0, 0]) == [:too_deep(:aft)]
+  expect breaches_of([6000, 0, 0, 0, 6000, 0, 0, 0]) == [:bends_too_hard]
+  expect breaches_of([0, 6000, 6000, 6000, 0, 0, 0, 0]) == [:bends_too_hard]
 }
 
 // By hand: 8.00 m is 7,970,400 units. Full of grain the stern is at 7,886,160, and each ton in the
 // aft tank adds 585, so 144 t reach the limit exactly.
 test "a limit may be reached, but not passed by a single ton" {
-  expect problems_with([6000, 6000, 6000, 6000, 6000, 144, 0, 0]) == []
-  expect problems_with([6000, 6000, 6000, 6000, 6000, 145, 0, 0]) == [:too_deep(:aft)]
+  expect breaches_of([6000, 6000, 6000, 6000, 6000, 144, 0, 0]) == []
+  expect breaches_of([6000, 6000, 6000, 6000, 6000, 145, 0, 0]) == [:too_deep(:aft)]
 }
 
 // By exact fractions, this sags by 100,005 t·m at 98.27 m, and by 99,987 with a ton less in hold 3.
@@ -31,8 +37,8 @@ test "bending past the limit is flagged, though it's within it at every whole me
     expect hull.bending_at(sagging, station).abs() <= max_bending
   }
 
-  expect problems_with(sagging) == [:bends_too_hard] and overshoot(Profile.new(sagging)) == 1
-  expect problems_with([0, 0, 5942, 2095, 0, 2000, 4000, 1000]) == []
+  expect breaches_of(sagging) == [:bends_too_hard] and overshoot(Profile.new(sagging)) == 1
+  expect breaches_of([0, 0, 5942, 2095, 0, 2000, 4000, 1000]) == []
 
   peak = Profile.new(sagging).peak()
   expect peak.moment / moment_units_per_ton_meter == -100_005 and peak.nearest_station() == 98
@@ -77,7 +83,7 @@ const hurried = Plan {
 
 fn load_in_failed_hour(checked: Plan) -> Contents? {
   for found in conditions(checked)[2].problems {
-    if found is :while_changing_holds(during) { return during.contents }
+    if found is :while_changing_holds(during) { return during.load }
   }
 
   none

@@ -109,12 +109,11 @@ fn put_results(edit frame: Frame, y: Int, condition: Condition) {
 
   for end in End.all {
     depth = words.depth(end, afloat.depths)
-    mark =
-      flag_if(condition.problems.has(:too_deep(end)) or condition.problems.has(:too_shallow(end)))
+    mark = flag_if(afloat.breaks_depth_limit(end))
     put_cell(edit frame, depth_column + Int(end), y, depth, Style {}, mark)
   }
 
-  mark = flag_if(condition.problems.has(:bends_too_hard))
+  mark = flag_if(afloat.breaches().has(:bends_too_hard))
   put_cell(edit frame, bending_column, y, words.bending_percent(afloat.peak.moment), Style {}, mark)
 }
 

@@ -2,7 +2,7 @@
 import extra/tui { Frame, Style }
 import ./dots { Dots }
 import ./hull { Station, to_cm }
-import ./limits { Afloat, End, Problem, max_bending }
+import ./limits { Afloat, End, max_bending }
 import ./profile { Profile }
 import ./ship { Compartment, length, side_height }
 import ./words
@@ -89,7 +89,7 @@ fn draw_hull(edit dots: Dots, outline: Outline, afloat: Afloat) {
 }
 
 // Draws the hull from the side as it lies in the water, with the depth at each end.
-pub fn side_view(edit frame: Frame, afloat: Afloat, problems: [Problem]) {
+pub fn side_view(edit frame: Frame, afloat: Afloat) {
   var dots = Dots.new(frame.columns, frame.rows)
   outline = Outline.new(frame, dots, afloat)
   draw_sea(edit dots, outline)
@@ -102,7 +102,7 @@ pub fn side_view(edit frame: Frame, afloat: Afloat, problems: [Problem]) {
   }
 
   for end in End.all {
-    is_flagged = problems.has(:too_deep(end)) or problems.has(:too_shallow(end))
+    is_flagged = afloat.breaks_depth_limit(end)
     x = if end is :aft { 1 } else { frame.columns - margin + 1 }
     y = max(outline.waterline / 4 - 2, 0)
     frame.put(x, y, end.title, plain)

@@ -3,10 +3,8 @@ import ./test_helpers/chart_reader { Crossings, crossings }
 import ./test_helpers/keyboard { down, right }
 import ./test_helpers/screens { frame_after }
 
-fn afloat_with(load: Load) -> Afloat { Afloat.new(Profile.new(load)) }
-
 fn outline_of(load: Load, rows: Size) -> Outline {
-  Outline.new(Frame.new((80, rows)), Dots.new(80, rows), afloat_with(load))
+  Outline.new(Frame.new((80, rows)), Dots.new(80, rows), Afloat.new(load))
 }
 
 test "the deeper end is drawn lower" {
@@ -31,13 +29,13 @@ test "the whole hull is in the picture, whichever compartments are full" {
 
 test "the side view labels each end's depth, and flags a bad one" {
   var frame = Frame.new((80, 6))
-  side_view(edit frame, afloat_with([0, 0, 0, 0, 6000, 0, 0, 0]), [:too_shallow(:aft)])
+  side_view(edit frame, Afloat.new([0, 0, 0, 0, 6000, 0, 0, 0]))
   expect frame.text().lines().any(line => line.starts_with(" 1.84 m!") and line.ends_with("5.01 m"))
 }
 
 test "each gauge shows how full its tank is" {
   var frame = Frame.new((80, 1))
-  tank_gauges(edit frame, afloat_with([0, 0, 0, 0, 0, 1250, 0, 2500]))
+  tank_gauges(edit frame, Afloat.new([0, 0, 0, 0, 0, 1250, 0, 2500]))
   expect frame.text().contains("Aft █████░░░░░ Mid {"░".repeat(25)} Fore █████████")
 }
 
@@ -46,11 +44,11 @@ fn solid_cells(chart: Frame, row: Size) -> Int { chart.text().lines()[row].count
 
 test "hogging is drawn above the line, and sagging below it" {
   var hogged = Frame.new((80, 4)), sagged = Frame.new((80, 4))
-  bending_chart(edit hogged, afloat_with([6000, 0, 0, 0, 6000, 0, 0, 0]))
+  bending_chart(edit hogged, Afloat.new([6000, 0, 0, 0, 6000, 0, 0, 0]))
   expect solid_cells(hogged, 1) > 20 and solid_cells(hogged, 2) == 0
   expect hogged.text().contains("hogs 130%")
 
-  bending_chart(edit sagged, afloat_with([0, 6000, 6000, 6000, 0, 0, 0, 0]))
+  bending_chart(edit sagged, Afloat.new([0, 6000, 6000, 6000, 0, 0, 0, 0]))
   expect solid_cells(sagged, 2) > 20 and solid_cells(sagged, 1) == 0
   expect sagged.text().contains("sags 164%")
 }
@@ -61,7 +59,7 @@ type HalfHeight = Int where 2 <= it <= 4
 
 fn expect_crossings(load: Load, columns: Columns, half_height: HalfHeight) {
   var chart = Frame.new((columns, 2 * half_height))
-  afloat = afloat_with(load)
+  afloat = Afloat.new(load)
   bending_chart(edit chart, afloat)
 
   // The hull may be over both limits, though the label names only the harder bend.
@@ -96,7 +94,7 @@ test "the curve crosses a limit's line exactly when the bending is over it" (
   var within = 0, over = 6000
   while over - within > 1 {
     middle = (within + over) / 2
-    is_over = afloat_with(part_way(toward, middle)).peak.moment.abs() > max_bending
+    is_over = Afloat.new(part_way(toward, middle)).peak.moment.abs() > max_bending
     if is_over { over = middle } else { within = middle }
   }
 

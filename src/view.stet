@@ -112,10 +112,7 @@ fn ship_pictures(condition: Condition, rows: Size) {
       )
     })
 
-  ui.canvas(
-    height: :fixed(side_rows),
-    (edit frame) => pictures.side_view(edit frame, afloat, condition.problems),
-  )
+  ui.canvas(height: :fixed(side_rows), (edit frame) => pictures.side_view(edit frame, afloat))
   ui.canvas(height: :fixed(1), (edit frame) => pictures.tank_gauges(edit frame, afloat))
   ui.canvas(height: :fixed(chart_rows), (edit frame) => pictures.bending_chart(edit frame, afloat))
 }

@@ -2,7 +2,7 @@
 // Greek reader would take a comma for the decimal point.
 import ./hull { Depths, depth_units_per_cm, to_cm }
 import ./job { Job, Totals }
-import ./limits { Afloat, Condition, End, Problem, max_bending, max_depth_cm, pump_limit }
+import ./limits { Afloat, Breach, Condition, End, Problem, max_bending, max_depth_cm, pump_limit }
 import ./plan { Plan, StageNumber }
 
 pub fn meters(cm: Int) -> Text { "{cm / 100}.{(cm % 100).zero_pad(2)}" }
@@ -122,12 +122,11 @@ fn bending(moment: Int) -> Text {
 }
 
 // For a moment that has no row of its own, where the trainee could read the figure.
-fn figure_past_limit(broken: Problem, afloat: Afloat) -> Text {
-  match broken {
+fn figure_past_limit(breach: Breach, afloat: Afloat) -> Text {
+  match breach {
     :too_deep(end) => "the {end.title} is {depth(end, afloat.depths)} m deep"
     :too_shallow(end) => "the {end.title} is only {depth(end, afloat.depths)} m deep"
     :bends_too_hard => "the hull {bending(afloat.peak.moment)}"
-    else => panic("only depth and bending have limits")
   }
 }
 
@@ -148,15 +147,15 @@ pub fn problem(found: Problem, plan: Plan, row: Size, condition: Condition) -> T
     }
     :works_several_holds => "The loader works one hold at a time."
     :outruns_loader(hours) => "The loader needs {hours} h for this stage."
-    :too_deep(end) => "The {end.title} is deeper than {meters(max_depth_cm)} m."
-    :too_shallow(end) => "The {end.title} is shallower than {meters(end.min_depth_cm)} m."
-    :bends_too_hard => {
+    :breaks_limit(:too_deep(end)) => "The {end.title} is deeper than {meters(max_depth_cm)} m."
+    :breaks_limit(:too_shallow(end)) =>
+      "The {end.title} is shallower than {meters(end.min_depth_cm)} m."
+    :breaks_limit(:bends_too_hard) => {
       moment = condition.afloat?.peak.moment else panic("only a ship that's afloat bends")
       "The hull {bending(moment)}."
     }
-    :while_changing_holds(during) => {
-      afloat = during.afloat else panic("a level between two that fit also fits")
-      figures = during.problems.map(broken => figure_past_limit(broken, afloat))
+    :while_changing_holds(afloat) => {
+      figures = afloat.breaches().map(breach => figure_past_limit(breach, afloat))
       "While the loader changes holds, {figures.join(" and ")}."
     }
   }

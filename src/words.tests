@@ -52,8 +52,8 @@ test "each problem has a sentence" {
 }
 
 test "the hour of changing holds gives each figure that breaks a limit" {
-  condition = limits.conditions(Plan { start: [0, 0, 0, 6000, 6000, 2500, 0, 2500] })[0]
-  expect problem(:while_changing_holds(condition), Plan {}, 0, condition)
+  during = Afloat.new([0, 0, 0, 6000, 6000, 2500, 0, 2500])
+  expect problem(:while_changing_holds(during), Plan {}, 0, limits.conditions(Plan {})[0])
     == "While the loader changes holds, the stern is only 2.64 m deep and the bow is 8.19 m deep "
       + "and the hull hogs to 124% of its limit."
 }

@@ -47,10 +47,10 @@ fn rank_of_load(load: Load) -> Rank {
   var excess = 0
   for problem in condition.problems {
     (figure, limit) = match problem {
-      :too_shallow(:aft) => (aft, 350 * cm)
-      :too_shallow(:fore) => (fore, 250 * cm)
-      :too_deep(:aft) => (aft, 800 * cm)
-      :too_deep(:fore) => (fore, 800 * cm)
+      :breaks_limit(:too_shallow(:aft)) => (aft, 350 * cm)
+      :breaks_limit(:too_shallow(:fore)) => (fore, 250 * cm)
+      :breaks_limit(:too_deep(:aft)) => (aft, 800 * cm)
+      :breaks_limit(:too_deep(:fore)) => (fore, 800 * cm)
       else => {
         var hardest = 100_000 * ton_meters + 1
         for station in 0..=180 { hardest = max(hardest, hull.bending_at(load, station).abs()) }
