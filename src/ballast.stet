@@ -4,13 +4,16 @@
 // therefore looks at the whole plan. It lays a grid over the three tanks' levels, and keeps the
 // best route to each point of that grid, one stage after another. Where the loader changes holds,
 // the routes first pass through a grid of the levels after that hour.
+import ./changing_holds
+import ./cost
 import ./job { Job, Totals }
-import ./limits { pump_limit }
+import ./limits
 import ./loader
 import ./plan { Hours, Plan, Stage, StageNumber, is_same_before }
 import ./profile { Profile }
 import ./pumping {
-  grain_fits, has_same_grain_and_hours, is_possible_through, is_sound_ballast, tanks_fit,
+  grain_fits, has_same_grain_and_hours, is_possible_through, is_sound_ballast, pump_limit,
+  tanks_fit,
 }
 import ./ship { Compartment, Contents }
 
@@ -110,7 +113,7 @@ fn Leg.split(self, tank: Compartment, sources: [Int], hours: Hours) -> (Leg, Leg
     var stops = Map<Int, List<Way>>()
     for way in @ways[at] {
       level = sources[way.source]
-      moved = limits.moved_while_changing_holds(tank, hours, target - level)
+      moved = changing_holds.tons_moved(tank, hours, target - level)
       if moved == 0 {
         rest.ways[at].push(way)
       } else {
@@ -152,7 +155,7 @@ fn Grid.overshoots(self, grain: Contents) -> List<Int> {
   List.filled_by(point_count(@levels), point => {
     @fill_tanks(point, edit contents)
     profile.reload(contents)
-    limits.overshoot(profile)
+    cost.overshoot(profile)
   })
 }
 

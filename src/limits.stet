@@ -1,9 +1,15 @@
 // The limits, and whether each stage of a plan meets them.
+import ./changing_holds
 import ./hull { Depths, depth_units_per_cm, moment_units_per_ton_meter }
-import ./loader { begins_by_changing_holds, loader_keeps_up }
-import ./plan { Hours, Plan, Stage }
+import ./loader { loader_keeps_up }
+import ./plan { Plan, Stage }
 import ./profile { Peak, Profile, peak_rounding }
-import ./ship { Compartment, Contents, Load, compartment_count, fits }
+import ./pumping
+import ./ship { Compartment, Contents, Load }
+import ./specs/passing {
+  after_changing_holds, is_clearly_safe, is_clearly_safe_throughout, is_safe, is_workable,
+  judged_hour, pumps_keep_up,
+}
 
 // Shallower than this, the propeller comes out of the water or the bow slams.
 pub table End | title: Str | min_depth_cm: Int {
@@ -75,93 +81,6 @@ pub data Condition { contents: Contents, afloat: Afloat?, problems: List<Problem
 
 pub fn Condition.passes(self) -> Bool { @problems.is_empty() }
 
-// The rules again, in plain numbers, for the claims. The bending's limit is in tenths of a
-// ton-meter.
-spec fn meets_limits(contents: Contents, bending_limit: Int) -> Bool {
-  (every place in Compartment.all { 0 <= contents[Int(place)] <= place.capacity })
-    and 350 * depth_units_per_cm <= hull.aft_depth(contents) <= 800 * depth_units_per_cm
-    and 250 * depth_units_per_cm <= hull.fore_depth(contents) <= 800 * depth_units_per_cm
-    and every meter in 0..180 {
-      hull.meter_is_within(contents, meter, bending_limit * moment_units_per_ton_meter / 10)
-    }
-}
-
-pub spec fn is_safe(contents: Contents) -> Bool { meets_limits(contents, 1_000_000) }
-
-// Safe, even once the bending has been rounded up.
-pub spec fn is_clearly_safe(contents: Contents) -> Bool { meets_limits(contents, 999_999) }
-
-pub spec fn pumps_keep_up(stage: Stage) -> Bool {
-  every place in Compartment.all {
-    if place.pump_rate is some(rate) { stage.moves[Int(place)].abs() <= rate * stage.hours }
-  }
-}
-
-// The loader and the pumps can do this row's work in its hours. The start has no work.
-pub spec fn is_workable(plan: Plan, row: Int) -> Bool {
-  stage = plan.stages.get(row - 1) else return true
-  pumps_keep_up(stage) and loader_keeps_up(plan.stages.get(row - 2), stage)
-}
-
-// What's aboard once the loader has changed holds, if this row begins with that hour. No grain has
-// moved, and each tank is as near to its old level as leaves its pump time to reach the new one.
-pub spec fn after_changing_holds(plan: Plan, row: Int) -> Contents? {
-  stage = try plan.stages.get(row - 1)
-  if not begins_by_changing_holds(plan.stages.get(row - 2), stage) { return none }
-  was = try plan.contents_by_row().get(row - 1)
-  [
-    was[0],
-    was[1],
-    was[2],
-    was[3],
-    was[4],
-    nearest_to(was[5], was[5] + stage.moves[5], 300 * (stage.hours - 1)),
-    nearest_to(was[6], was[6] + stage.moves[6], 400 * (stage.hours - 1)),
-    nearest_to(was[7], was[7] + stage.moves[7], 300 * (stage.hours - 1)),
-  ]
-}
-
-spec fn nearest_to(level: Int, goal: Int, reach: Int) -> Int {
-  min(max(level, goal - reach), goal + reach)
-}
-
-// The same, if that hour is judged: a pump runs in it, none is outrun, and the contents fit before
-// and after the stage.
-pub spec fn judged_hour(plan: Plan, row: Int) -> Contents? {
-  during = try after_changing_holds(plan, row)
-  (was, now) = (try plan.contents_by_row().get(row - 1), try plan.contents_by_row().get(row))
-  stage = try plan.stages.get(row - 1)
-  if during != was and pumps_keep_up(stage) and fits(was) and fits(now) { during } else { none }
-}
-
-// This row is clearly safe at its end, and after any hour that's judged.
-pub spec fn is_clearly_safe_throughout(plan: Plan, row: Int) -> Bool {
-  (if plan.contents_by_row().get(row) is some(contents) { is_clearly_safe(contents) })
-    and if judged_hour(plan, row) is some(contents) { is_clearly_safe(contents) }
-}
-
-// The most that a tank's pump moves in this time, in or out. It's none for a hold.
-pub fn pump_limit(place: Compartment, hours: Hours) -> Int? { (try place.pump_rate) * hours }
-
-// The part of a tank's move that's made while the loader changes holds, which is only what its pump
-// can't move in the stage's other hours. No grain moves then.
-pub fn moved_while_changing_holds(place: Compartment, hours: Hours, tons: Int) -> Int {
-  rate = place.pump_rate else return 0
-  later = rate * (hours - loader.hours_to_change_holds)
-  tons - tons.clamp(-later, later)
-}
-
-fn pump_problems(stage: Stage) -> List<Problem> {
-  claim result.is_empty() == pumps_keep_up(stage)
-
-  Compartment.all
-    .filter(
-      place => pump_limit(place, stage.hours) is some(limit)
-        and stage.moves[Int(place)].abs() > limit
-    )
-    .map(place => Problem.outruns_pump(place))
-}
-
 fn loader_problems(previous: Stage?, stage: Stage) -> List<Problem> {
   claim result.is_empty() == loader_keeps_up(previous, stage)
 
@@ -169,26 +88,7 @@ fn loader_problems(previous: Stage?, stage: Stage) -> List<Problem> {
   if needed > stage.hours { [:outruns_loader(needed)] } else { [] }
 }
 
-// How far the ship is past its limits, in thousandths of each. The search for ballast steers by
-// this.
-pub fn overshoot(profile: Profile) -> Int {
-  claim result >= 0
-  claim if condition_of(profile.load) returns flags { (result == 0) == flags.passes() }
-
-  prove profile == Profile.new(profile.load)
-  var total = thousandths(profile.rough_peak(max_bending) - max_bending, max_bending)
-  for end in End.all {
-    (least, most) = (end.min_depth_cm * depth_units_per_cm, max_depth_cm * depth_units_per_cm)
-    total += thousandths(least - end.depth(profile.depths), least)
-      + thousandths(end.depth(profile.depths) - most, most)
-  }
-
-  total
-}
-
-fn thousandths(excess: Int, limit: Int) -> Int { (max(excess, 0) * 1000).ceil_div(limit) }
-
-fn condition_of(contents: Contents) -> Condition {
+pub fn condition_of(contents: Contents) -> Condition {
   claim result.contents == contents
   claim if result.passes() { is_safe(contents) }
   claim if is_clearly_safe(contents) { result.passes() }
@@ -217,19 +117,8 @@ fn hour_problems(plan: Plan, row: Size, before: Contents, after: Contents) -> Li
     result.is_empty()
   }
 
-  stage = plan.stages[row - 1]
-  if not loader.changes_holds(plan.stages.get(row - 2), stage) { return [] }
-  if not (pump_problems(stage).is_empty() and fits(before) and fits(after)) { return [] }
-
-  var during = before
-  for at, place in Compartment.all {
-    during[at] += moved_while_changing_holds(place, stage.hours, stage.moves[at])
-  }
-
-  if during == before { return [] }
-
-  // Each level lies between two that fit, so it fits too.
-  afloat = Afloat.new(during)
+  load = changing_holds.judged_load(plan, row, before, after) else return []
+  afloat = Afloat.new(load)
   if afloat.breaches().is_empty() { [] } else { [:while_changing_holds(afloat)] }
 }
 
@@ -253,7 +142,8 @@ pub fn conditions(plan: Plan) -> List<Condition> {
     var condition = condition_of(contents)
     if row > 0 {
       stage = plan.stages[row - 1]
-      condition.problems += pump_problems(stage) + loader_problems(plan.stages.get(row - 2), stage)
+      condition.problems += pumping.outrun_pumps(stage).map(tank => Problem.outruns_pump(tank))
+      condition.problems += loader_problems(plan.stages.get(row - 2), stage)
       condition.problems += hour_problems(plan, row, rows[row - 1].contents, contents)
     }
 
@@ -300,15 +190,6 @@ pub fn passes(plan: Plan) -> Bool {
   }
 
   flagged_rows(conditions(plan)).is_empty()
-}
-
-pub proof fn a_plan_passes_only_if_every_row_does(plan: Plan, row: Size) {
-  require flagged_rows(conditions(plan)).is_empty(), row <= plan.stages.size
-  claim is_safe(plan.contents_by_row()[row])
-  claim is_workable(plan, row)
-
-  // This holds whether or not a pump runs in that hour.
-  claim if after_changing_holds(plan, row) is some(contents) { is_safe(contents) }
 }
 
 pub proof fn every_bad_row_is_flagged(plan: Plan, row: Size) {

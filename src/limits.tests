@@ -37,30 +37,17 @@ test "bending past the limit is flagged, though it's within it at every whole me
     expect hull.bending_at(sagging, station).abs() <= max_bending
   }
 
-  expect breaches_of(sagging) == [:bends_too_hard] and overshoot(Profile.new(sagging)) == 1
+  expect breaches_of(sagging) == [:bends_too_hard]
   expect breaches_of([0, 0, 5942, 2095, 0, 2000, 4000, 1000]) == []
 
   peak = Profile.new(sagging).peak()
   expect peak.moment / moment_units_per_ton_meter == -100_005 and peak.nearest_station() == 98
 }
 
-test "the search's measure is zero right up to a limit, and not a ton past it" {
-  expect overshoot(Profile.new([6000, 6000, 6000, 6000, 6000, 144, 0, 0])) == 0
-  expect overshoot(Profile.new([6000, 6000, 6000, 6000, 6000, 145, 0, 0])) == 1
-}
-
 test "contents that can't be carried have no depth" {
   condition = condition_of([6001, 0, 0, 0, 0, 0, -1, 0])
   expect condition.problems == [:does_not_fit(:hold_5), :does_not_fit(:mid_tank)]
   expect condition.afloat is none
-}
-
-test "a pump moves its rate times the hours, in or out" {
-  sign = each(1, -1)
-  expect pump_problems(Stage { hours: 2, moves: [6000, 0, 0, 0, 0, sign * 600, sign * 800, 0] })
-    == []
-  expect pump_problems(Stage { hours: 2, moves: [0, 0, 0, 0, 0, 0, 0, sign * 601] })
-    == [:outruns_pump(:fore_tank)]
 }
 
 test "a bad stage fails a plan that starts and ends well" {

@@ -1,7 +1,19 @@
 // What the pumps and tanks can really do. Every ballast proposal is checked against this.
-import ./limits { pump_limit, pumps_keep_up }
 import ./plan { Hours, Move, Plan, Stage, added, removed, same_moves_add_up_alike }
 import ./ship { Compartment, Contents, compartment_count }
+import ./specs/passing { pumps_keep_up }
+
+// The most that a tank's pump moves in this time, in or out. It's none for a hold.
+pub fn pump_limit(place: Compartment, hours: Hours) -> Int? { (try place.pump_rate) * hours }
+
+// The tanks whose pumps can't make this stage's moves in its hours.
+pub fn outrun_pumps(stage: Stage) -> List<Compartment> {
+  claim result.is_empty() == pumps_keep_up(stage)
+
+  Compartment.all.filter(
+    place => pump_limit(place, stage.hours) is some(limit) and stage.moves[Int(place)].abs() > limit
+  )
+}
 
 pub spec fn tanks_fit(contents: Contents) -> Bool {
   every place in Compartment.all {

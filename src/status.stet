@@ -1,8 +1,9 @@
 // The sentences under the table.
 import extra/tui { Run, Style }
 import ./app { App, Proposal, Sheet, compartment_in }
-import ./limits { Condition, pump_limit }
+import ./limits { Condition }
 import ./plan { Plan }
+import ./pumping { pump_limit }
 import ./ship { Compartment }
 import ./words
 

@@ -1,8 +1,8 @@
 // The fewest hours that each stage can take.
-import ./limits { pumps_keep_up }
 import ./loader { loader_keeps_up, works_several_holds }
 import ./plan { Hours, Plan, Stage }
 import ./ship { Compartment }
+import ./specs/passing { pumps_keep_up }
 
 // No time is enough for this row.
 pub data SeveralHolds { row: Size }

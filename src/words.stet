@@ -2,8 +2,9 @@
 // Greek reader would take a comma for the decimal point.
 import ./hull { Depths, depth_units_per_cm, to_cm }
 import ./job { Job, Totals }
-import ./limits { Afloat, Breach, Condition, End, Problem, max_bending, max_depth_cm, pump_limit }
+import ./limits { Afloat, Breach, Condition, End, Problem, max_bending, max_depth_cm }
 import ./plan { Plan, StageNumber }
+import ./pumping { pump_limit }
 
 pub fn meters(cm: Int) -> Text { "{cm / 100}.{(cm % 100).zero_pad(2)}" }
 
