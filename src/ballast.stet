@@ -15,11 +15,9 @@ import ./pumping {
   grain_fits, has_same_grain_and_hours, is_possible_through, is_sound_ballast, pump_limit,
   tanks_fit,
 }
-import ./ship { Compartment, Contents }
+import ./ship { Compartment, Contents, tanks }
 
 pub const step_tons = 100
-
-const tanks: List<Compartment> = Compartment.all.filter(place => place.is_tank())
 
 // Ballast can't mend a hold that's over full or below empty.
 pub data GrainDoesNotFit { row: Size }

@@ -5,6 +5,7 @@ import ./limits { Condition, End, Problem }
 import ./loader
 import ./plan { Plan }
 import ./ship { Compartment, compartment_count }
+import ./styles { muted }
 import ./words
 
 const heading_rows = 2
@@ -15,8 +16,6 @@ const hours_width = 3
 const total_column = compartment_count + 1
 const depth_column = total_column + 1
 const bending_column = depth_column + 2
-
-const muted = Style { dim: true }
 
 // The height that shows a whole plan: the headings, the start, the stages and the footer.
 pub fn full_height(stage_count: Size) -> Size { heading_rows + 1 + stage_count + 1 }

@@ -4,7 +4,8 @@ import ./dots { Dots }
 import ./hull { Station, to_cm }
 import ./limits { Afloat, End, max_bending }
 import ./profile { Profile }
-import ./ship { Compartment, length, side_height }
+import ./ship { holds, length, side_height, tanks }
+import ./styles { alarm, muted }
 import ./words
 
 // The columns on each side of the hull, which hold the labels.
@@ -17,8 +18,6 @@ const sea = Style { color: :blue }
 const grain = Style { color: :yellow }
 const ballast = Style { color: :cyan }
 const plain = Style {}
-const muted = Style { dim: true }
-const alarm = Style { color: :red, bold: true }
 
 fn hull_columns(frame: Frame) -> Int { frame.columns - 2 * margin }
 
@@ -74,7 +73,6 @@ fn draw_hull(edit dots: Dots, outline: Outline, afloat: Afloat) {
     dots.set(x, outline.keel(x), plain)
   }
 
-  holds = Compartment.all.filter(place => not place.is_tank())
   for meters in holds.flat_map(hold => [hold.from, hold.to]) + [0, length] {
     x = outline.x_at(meters)
     dots.set_column(x, outline.deck(x), outline.keel(x), plain)
@@ -96,7 +94,7 @@ pub fn side_view(edit frame: Frame, afloat: Afloat) {
   draw_hull(edit dots, outline, afloat)
   dots.put_on(edit frame, 0)
 
-  for hold in Compartment.all.filter(place => not place.is_tank()) {
+  for hold in holds {
     x = outline.x_at((hold.from + hold.to) / 2)
     frame.put(x / 2 - 2, (outline.deck(x) + 4) / 4, hold.heading, grain)
   }
@@ -118,7 +116,7 @@ pub fn side_view(edit frame: Frame, afloat: Afloat) {
 // Draws a gauge for each tank, under the stretch of hull where it lies.
 pub fn tank_gauges(edit frame: Frame, afloat: Afloat) {
   frame.put(1, 0, "ballast", plain)
-  for tank in Compartment.all.filter(place => place.is_tank()) {
+  for tank in tanks {
     left = margin + tank.from * hull_columns(frame) / length
     width = margin + tank.to * hull_columns(frame) / length - left - tank.heading.size - 2
     filled = (afloat.load[Int(tank)] * width).ceil_div(tank.capacity)

@@ -1,4 +1,4 @@
-import ./ship { Load }
+import ./ship { Compartment, Load }
 import ./test_helpers/chart_reader { Crossings, crossings }
 import ./test_helpers/keyboard { down, right }
 import ./test_helpers/screens { frame_after }

@@ -37,6 +37,9 @@ pub fn Compartment.span(self) -> Span { Span { from: @from, to: @to } }
 
 pub fn Compartment.is_tank(self) -> Bool { @pump_rate is not none }
 
+pub const holds: List<Compartment> = Compartment.all.filter(place => not place.is_tank())
+pub const tanks: List<Compartment> = Compartment.all.filter(place => place.is_tank())
+
 pub fn Compartment.can_hold(self, tons: Int) -> Bool { 0 <= tons <= @capacity }
 
 // The tons in each compartment, in the order of the table above.

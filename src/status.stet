@@ -5,9 +5,9 @@ import ./limits { Condition }
 import ./plan { Plan }
 import ./pumping { pump_limit }
 import ./ship { Compartment }
+import ./styles { alarm }
 import ./words
 
-const alarm = Style { color: :red, bold: true }
 const attention = Style { color: :yellow, bold: true }
 
 pub fn runs(app: App, conditions: [Condition]) -> List<Run> {

@@ -1,6 +1,6 @@
 // What the screen shows.
 import extra/term_ui as ui
-import extra/tui { Frame, Style }
+import extra/tui { Frame, Run, Style }
 import ./app { App, Sheet }
 import ./help
 import ./job { Totals }
@@ -58,15 +58,17 @@ pub fn printout(take app: App) -> Text {
 
   claim result.ends_with(words.verdict(limits.flagged_rows(limits.conditions(own))))
 
+  // A proposal or a half-typed entry isn't part of the plan, and would be drawn over it.
   app.cancel()
+
+  // The table's footer is for the selected row, and here it should say what's aboard at the end.
   stage_count = app.sheet.plan.stages.size
   app.move_selection(stage_count, 0)
+
   conditions = limits.conditions(app.sheet.plan)
   var frame = Frame.new((min_columns, loading_table.full_height(stage_count)))
   loading_table.draw(edit frame, app, conditions)
-  wanted = app.sheet.job()
-  summary =
-    words.job_line(wanted, Totals.new(app.sheet.plan), wanted.is_ready(app.sheet.plan, conditions))
+  summary = job_line(app.sheet, conditions).text
   "{frame.text().trim_end()}\n{summary}\n{words.verdict(limits.flagged_rows(conditions))}"
 }
 
@@ -90,7 +92,8 @@ fn main_screen(app: App, columns: Size, rows: Size) {
   sheet = app.shown_sheet()
   conditions = limits.conditions(sheet.plan)
   title_line(app, limits.flagged_rows(conditions))
-  job_line(sheet, conditions)
+  summary = job_line(sheet, conditions)
+  ui.label(summary.text, style: summary.style)
   ship_pictures(conditions[sheet.row], rows)
   ui.canvas((edit frame) => loading_table.draw(edit frame, app, conditions))
 
@@ -136,10 +139,10 @@ fn title_line(app: App, flagged: [Size]) {
   })
 }
 
-fn job_line(sheet: Sheet, conditions: [Condition]) {
+fn job_line(sheet: Sheet, conditions: [Condition]) -> Run {
   proved require conditions == limits.conditions(sheet.plan)
 
   is_ready = sheet.job().is_ready(sheet.plan, conditions)
   style = if is_ready { Style { color: :green, bold: true } } else { Style {} }
-  ui.label(words.job_line(sheet.job(), Totals.new(sheet.plan), is_ready), style: style)
+  Run { text: words.job_line(sheet.job(), Totals.new(sheet.plan), is_ready), style }
 }
