@@ -1,130 +1,15 @@
 // The state of the interface, and what the trainee can do to it.
 import ./ballast
-import ./job { Job }
 import ./limits
 import ./loader { works_several_holds }
-import ./plan { Hours, Move, Plan, Stage, StageNumber, is_same_before }
+import ./plan { Plan, Stage, StageNumber, is_same_before }
 import ./practice { exercises }
 import ./pumping { is_sound_ballast }
-import ./ship { Compartment, Contents, Load, compartment_count }
+import ./sheet { Refusal, Sheet }
+import ./ship { compartment_count }
+import ./specs/edits { cell_takes, has_grain_swapped, has_one_cell_set }
 import ./timing { has_shortest_hours }
 import ./words
-
-// The columns that take entries: a stage's hours, and then each compartment.
-pub type Column = Int where 0 <= it <= compartment_count
-
-pub const hours_column = 0
-
-pub fn column_of(place: Compartment) -> Column { Int(place) + 1 }
-
-pub fn compartment_in(column: Column) -> Compartment? { Compartment.all.get(column - 1) }
-
-// A plan, and the cell that's selected in it. Row 0 is the start, and row n is stage n.
-pub data Sheet { exercise: Size, plan: Plan, row: Size = 1, column: Column = 1 }
-
-fn Sheet.new(exercise: Size) -> Sheet { Sheet { exercise, plan: exercises[exercise].plan } }
-
-pub fn Sheet.job(self) -> Job { exercises[@exercise].job }
-
-// The figure in a cell. The start has no hours, which count as 0.
-spec fn figure(plan: Plan, row: Int, column: Int) -> Int {
-  if row == 0 { return plan.start.get(column - 1) else 0 }
-  stage = plan.stages.get(row - 1) else return 0
-  if column == hours_column { stage.hours } else { stage.moves.get(column - 1) else 0 }
-}
-
-// The selected cell has this number, and no other has changed.
-spec fn has_one_cell_set(now: Plan, was: Sheet, number: Int) -> Bool {
-  now.stages.size == was.plan.stages.size and every row in 0..=now.stages.size {
-    every column in 0..=compartment_count {
-      figure(now, row, column)
-        == if row == was.row and column == was.column {
-          number
-        } else {
-          figure(was.plan, row, column)
-        }
-    }
-  }
-}
-
-// The numbers that the selected cell takes.
-spec fn cell_takes(sheet: Sheet, number: Int) -> Bool {
-  place = compartment_in(sheet.column) else return sheet.row > 0 and 1 <= number <= 99
-  if sheet.row == 0 { 0 <= number <= place.capacity } else { number.abs() <= 9999 }
-}
-
-// Two rows have exchanged their five holds' entries, and no other cell has changed.
-spec fn has_grain_swapped(now: Plan, was: Plan, a: Int, b: Int) -> Bool {
-  now.stages.size == was.stages.size and every row in 0..=now.stages.size {
-    every column in 0..=compartment_count {
-      figure(now, row, column) == figure(
-        was,
-        if 1 <= column <= 5 and (row == a or row == b) { a + b - row } else { row },
-        column,
-      )
-    }
-  }
-}
-
-// Why the trainee's last key did nothing.
-type Refusal { message: Text }
-
-fn Sheet.set_cell(edit self, number: Int) {
-  place = compartment_in(@column) else {
-    if @row == 0 { fail Refusal { message: "The start takes no time." } }
-    @plan.stages[@row - 1].hours = Hours.of(number)
-      else fail Refusal { message: "A stage takes 1 to 99 hours." }
-    return
-  }
-
-  if @row == 0 {
-    var contents: Contents = @plan.start
-    contents[Int(place)] = number
-    @plan.start = Load.of(contents)
-      else fail Refusal { message: "{place.title} holds 0 to {place.capacity} t." }
-  } else {
-    tons = Move.of(number) else fail Refusal { message: "No compartment holds that much." }
-    @plan.stages[@row - 1].moves[Int(place)] = tons
-  }
-}
-
-fn Sheet.add_stage(edit self) {
-  @plan.stages.insert(@row, Stage {})
-  @row += 1
-}
-
-fn Sheet.remove_stage(edit self) {
-  if @row == 0 { fail Refusal { message: "The start can't be removed." } }
-  _ = @plan.stages.remove(@row - 1)
-  @row = min(@row, @plan.stages.size)
-}
-
-// Only the grain moves. Ballast and hours keep their places, since a trainee who reorders the holds
-// still wants the tanks to empty as the ship fills.
-fn Sheet.move_grain(edit self, rows: Int) {
-  other = @row + rows
-  if @row == 0 or not (1 <= other <= @plan.stages.size) {
-    fail Refusal { message: "Grain can only change places with another stage's." }
-  }
-
-  @plan.stages.edit_two(@row - 1, other - 1, (here, there) => {
-    for place in Compartment.all {
-      if not place.is_tank() {
-        swap(edit here.moves[Int(place)], edit there.moves[Int(place)])
-      }
-    }
-  })
-
-  @row = other
-}
-
-fn Sheet.set_shortest_hours(edit self) {
-  @plan = timing.with_shortest_hours(@plan) catch several {
-    fail Refusal {
-      message: "The hours can't be set while stage {several.row} works several holds.",
-    }
-  }
-}
 
 // A plan with other ballast, from this stage on.
 pub data Proposal { plan: Plan, first_stage: StageNumber }

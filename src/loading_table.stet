@@ -1,9 +1,10 @@
 // Draws the table: a row for each stage, with its entries on the left and its results on the right.
 import extra/tui { Frame, Style }
-import ./app { App, Sheet, column_of, hours_column }
+import ./app { App }
 import ./limits { Condition, End, Problem }
 import ./loader
 import ./plan { Plan }
+import ./sheet { Sheet, column_of, hours_column }
 import ./ship { Compartment, compartment_count }
 import ./styles { muted }
 import ./words

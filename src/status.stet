@@ -1,9 +1,10 @@
 // The sentences under the table.
 import extra/tui { Run, Style }
-import ./app { App, Proposal, Sheet, compartment_in }
+import ./app { App, Proposal }
 import ./limits { Condition }
 import ./plan { Plan }
 import ./pumping { pump_limit }
+import ./sheet { Sheet, compartment_in }
 import ./ship { Compartment }
 import ./styles { alarm }
 import ./words

@@ -1,7 +1,7 @@
 // What the screen shows.
 import extra/term_ui as ui
 import extra/tui { Frame, Run, Style }
-import ./app { App, Sheet }
+import ./app { App }
 import ./help
 import ./job { Totals }
 import ./keys
@@ -9,6 +9,7 @@ import ./limits { Condition }
 import ./loading_table
 import ./pictures
 import ./practice { exercises }
+import ./sheet { Sheet }
 import ./status
 import ./words
 

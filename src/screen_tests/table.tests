@@ -1,6 +1,6 @@
 // The table's figures, and moving about in it.
 import extra/tui
-import ../app { Sheet }
+import ../sheet { Sheet }
 import ../test_helpers/keyboard { down, end, home, left, page_down, page_up, right, up }
 import ../test_helpers/screens { Window, app_after, frame_after, screen_after }
 
