@@ -218,8 +218,6 @@ pub fn App.set_shortest_hours(edit self) {
     has_shortest_hours(@sheet.plan, was.plan)
   }
 
-  claim if @sheet == was { @history == old @history }
-
   _ = @change((edit sheet) => sheet.set_shortest_hours())
 }
 
@@ -242,13 +240,7 @@ pub fn App.propose_ballast(edit self, first_stage: StageNumber = 1) {
 
   rows = limits.conditions(@sheet.plan)
   proposal = ballast.propose(@sheet.plan, @sheet.job(), first_stage) catch obstacle {
-    reason = match obstacle {
-      ballast.GrainDoesNotFit { row } => "the grain doesn't fit at {words.row_list([row])}"
-      ballast.EarlierBallastIsImpossible { row } =>
-        "stage {row} stays as entered, and asks too much of a tank or a pump"
-    }
-
-    @notice = "Ballast can't help yet, since {reason}.{words.loader_warning(rows)}"
+    @notice = words.cannot_propose(obstacle, rows)
     return
   }
 
@@ -259,11 +251,13 @@ pub fn App.propose_ballast(edit self, first_stage: StageNumber = 1) {
   }
 }
 
+// On the start, which no proposal changes, it begins at stage 1.
 pub fn App.propose_ballast_from_selection(edit self) {
+  spec first_stage = if old @sheet.row == 0 { 1 } else { old @sheet.row }
   claim @sheet == old @sheet and @history == old @history
-  claim if ballast.propose(@sheet.plan, @sheet.job(), max(@sheet.row, 1)) returns made
+  claim if ballast.propose(@sheet.plan, @sheet.job(), first_stage) returns made
       and made != @sheet.plan {
-    @mode == :reviewing(Proposal { plan: made, first_stage: max(@sheet.row, 1) })
+    @mode == :reviewing(Proposal { plan: made, first_stage })
   } else {
     @mode == old @mode
   }

@@ -19,12 +19,13 @@ import ./ship { Compartment, Contents, tanks }
 
 pub const step_tons = 100
 
-// Ballast can't mend a hold that's over full or below empty.
-pub data GrainDoesNotFit { row: Size }
-
-// This stage asks too much of a tank or a pump, so no proposal may have it, but it's too early to
-// be changed.
-pub data EarlierBallastIsImpossible { row: Size }
+// Why there can be no proposal.
+pub type Obstacle =
+  // Ballast can't mend a hold that's over full or below empty.
+  | grain_does_not_fit(row: Size)
+  // This stage asks too much of a tank or a pump, so no proposal may have it, but it's too early to
+  // be changed.
+  | earlier_ballast_is_impossible(row: Size)
 
 // Routes are compared by these fields in order, and less is better.
 data Cost {
@@ -346,13 +347,15 @@ pub fn propose(
   planned = pumping.as_far_as_possible(current)
   proof pumping.same_grain_fits_alike(planned, current)
   if planned.contents_by_row().find_where(contents => not ship.fits(contents)) is some(row) {
-    fail GrainDoesNotFit { row }
+    fail Obstacle.grain_does_not_fit(row)
   }
 
   proof pumping.a_plan_that_fits_has_grain_that_does(planned)
   kept = first_stage - 1
   for at in 0..kept {
-    if planned.stages[at] != current.stages[at] { fail EarlierBallastIsImpossible { row: at + 1 } }
+    if planned.stages[at] != current.stages[at] {
+      fail Obstacle.earlier_ballast_is_impossible(at + 1)
+    }
   }
 
   // The remaining stages are a plan of their own, which starts with what the others leave aboard.

@@ -106,19 +106,19 @@ test "impossible ballast is corrected where a proposal begins, and refused befor
   careless.stages[1].moves[tank] = tons
   careless.stages[2].moves[tank] = -tons
   expect propose(careless, unmet_job, 2).stages[1].moves[tank] == tons - tons.sign()
-  expect propose(careless, unmet_job, each(3, 4)) fails EarlierBallastIsImpossible { row: 2 }
+  expect propose(careless, unmet_job, each(3, 4)) fails :earlier_ballast_is_impossible(2)
 }
 
 test "grain that doesn't fit has to be corrected first" {
   overfilled = Plan { stages: [Stage {}, Stage { moves: [each(6001, -1), 0, 0, 0, 0, 0, 0, 0] }] }
-  expect propose(overfilled, unmet_job) fails GrainDoesNotFit { row: 2 }
+  expect propose(overfilled, unmet_job) fails :grain_does_not_fit(2)
 }
 
 test "grain that doesn't fit is refused, wherever a proposal begins" {
   (pour, unload) =
     (Stage { moves: [6001, 0, 0, 0, 0, 0, 0, 0] }, Stage { moves: [-1, 0, 0, 0, 0, 0, 0, 0] })
   overfilled = Plan { stages: [Stage {}, Stage {}, pour, unload, Stage {}] }
-  expect propose(overfilled, unmet_job, each(2..=5)) fails GrainDoesNotFit { row: 3 }
+  expect propose(overfilled, unmet_job, each(2..=5)) fails :grain_does_not_fit(3)
 }
 
 test "a plan with no stages has nothing to change" {

@@ -1,5 +1,6 @@
 // Figures and problems, as the trainee reads them. Numbers have no thousands separator, since a
 // Greek reader would take a comma for the decimal point.
+import ./ballast { Obstacle }
 import ./hull { Depths, depth_units_per_cm, to_cm }
 import ./job { Job, Totals }
 import ./limits { Afloat, Breach, Condition, End, Problem, max_bending, max_depth_cm }
@@ -100,6 +101,17 @@ pub fn advice(conditions: [Condition], first_stage: StageNumber) -> Text {
 // Words to go in a sentence about a proposal, unless that's for the whole plan.
 pub fn from_stage(first_stage: StageNumber) -> Text {
   if first_stage == 1 { "" } else { " from stage {first_stage} on" }
+}
+
+// The answer when no ballast can be proposed at all.
+pub fn cannot_propose(obstacle: Obstacle, conditions: [Condition]) -> Text {
+  reason = match obstacle {
+    :grain_does_not_fit(row) => "the grain doesn't fit at {row_list([row])}"
+    :earlier_ballast_is_impossible(row) =>
+      "stage {row} stays as entered, and asks too much of a tank or a pump"
+  }
+
+  "Ballast can't help yet, since {reason}.{loader_warning(conditions)}"
 }
 
 // The answer when the best ballast from this stage on is the trainee's own.
