@@ -4,18 +4,18 @@
 // therefore looks at the whole plan. It lays a grid over the three tanks' levels, and keeps the
 // best route to each point of that grid, one stage after another. Where the loader changes holds,
 // the routes first pass through a grid of the levels after that hour.
-import ./changing_holds
-import ./cost
 import ./job { Job, Totals }
 import ./limits
 import ./loader
-import ./plan { Hours, Plan, Stage, StageNumber, is_same_before }
-import ./profile { Profile }
+import ./plan { Plan, Stage, StageNumber, is_same_before }
 import ./pumping {
-  grain_fits, has_same_grain_and_hours, is_possible_through, is_sound_ballast, pump_limit,
-  tanks_fit,
+  grain_fits, has_same_grain_and_hours, is_possible_through, is_sound_ballast, tanks_fit,
 }
-import ./ship { Compartment, Contents, tanks }
+import ./search/cost { Cost }
+import ./search/grid { Grid }
+import ./search/leg { Leg }
+import ./search/routes { Route, Routes }
+import ./ship { Contents, tanks }
 
 pub const step_tons = 100
 
@@ -26,189 +26,6 @@ pub type Obstacle =
   // This stage asks too much of a tank or a pump, so no proposal may have it, but it's too early to
   // be changed.
   | earlier_ballast_is_impossible(row: Size)
-
-// Routes are compared by these fields in order, and less is better.
-data Cost {
-  failed_stages: Int = 0,
-  overshoot: Int = 0,
-  ballast_left: Int = 0,
-  tons_changed: Int = 0,
-}
-
-Cost is Ordered
-
-// `origin` is the point of the previous stage's grid that the route came through. It settles ties.
-data Route { cost: Cost, origin: Size }
-
-Route is Ordered
-
-// The levels to try in each tank. A point is a choice of one for each, numbered like the digits of
-// a number whose last digit is the first tank's.
-data Grid { levels: List<List<Int>> }
-
-// Each tank may be empty, full, or a whole number of steps from its level in `anchor`.
-fn Grid.around(anchor: Contents, step: Int) -> Grid {
-  levels = tanks.map(tank => {
-    var choices: List<Int> = [0]
-    for level in anchor[Int(tank)] % step..=tank.capacity by step { choices.push_unique(level) }
-    choices.push_unique(tank.capacity)
-    choices
-  })
-
-  Grid { levels }
-}
-
-fn point_count(levels: [List<Int>]) -> Size {
-  var count = 1
-  for choices in levels { count *= choices.size }
-  count
-}
-
-// Puts a point's levels in the tanks.
-fn Grid.fill_tanks(self, point: Size, edit contents: Contents) {
-  var rest = point
-  for axis, choices in @levels {
-    contents[Int(tanks[axis])] = choices[rest % choices.size]
-    rest /= choices.size
-  }
-}
-
-// A way to reach a level from one of the tank's present ones, which is given by its position.
-data Way { source: Size, tons_changed: Int }
-
-// The levels that one tank can go on to, and the ways to each of them.
-data Leg { levels: List<Int> = [], ways: List<List<Way>> = [] }
-
-// All that a tank's pump can do in a stage.
-fn whole_leg(tank: Compartment, sources: [Int], targets: [Int], stage: Stage) -> Leg {
-  limit = pump_limit(tank, stage.hours) else panic("a tank has a pump")
-  var leg = Leg {}
-  for target in targets {
-    var ways = List<Way>()
-    for source, level in sources {
-      if (target - level).abs() > limit { continue }
-      ways.push(Way { source, tons_changed: (target - level - stage.moves[Int(tank)]).abs() })
-    }
-
-    if ways.is_empty() { continue }
-    leg.levels.push(target)
-    leg.ways.push(ways)
-  }
-
-  leg
-}
-
-// Cuts a leg in two, where the loader has changed holds. The first levels there are the sources, at
-// which the pump has stood idle. At any other, it has had to start, and will run flat out for the
-// rest of the stage. That leads to just one target, so the same level may be listed more than once.
-fn Leg.split(self, tank: Compartment, sources: [Int], hours: Hours) -> (Leg, Leg) {
-  var first = Leg {
-    levels: copy sources,
-    ways: List.filled_by(sources.size, source => [Way { source, tons_changed: 0 }]),
-  }
-
-  var rest = Leg { levels: @levels, ways: List.filled(@levels.size, []) }
-  for at, target in @levels {
-    var stops = Map<Int, List<Way>>()
-    for way in @ways[at] {
-      level = sources[way.source]
-      moved = changing_holds.tons_moved(tank, hours, target - level)
-      if moved == 0 {
-        rest.ways[at].push(way)
-      } else {
-        stops.get_or_insert(level + moved, []).push(way)
-      }
-    }
-
-    for level, ways in stops {
-      rest.ways[at].push(Way { source: first.levels.size, tons_changed: 0 })
-      first.levels.push(level)
-      first.ways.push(ways)
-    }
-  }
-
-  (first, rest)
-}
-
-// Extends each route by running one tank's pump. Each pump is independent of the others, so doing
-// this for each tank in turn tries every combination of them.
-fn run_pump(edit grid: Grid, routes: [Route], axis: Size, leg: Leg) -> List<Route> {
-  (sources, targets) = (replace(edit grid.levels[axis], leg.levels).size, leg.levels.size)
-  stride = point_count(grid.levels[..axis])
-  List.filled_by(point_count(grid.levels), point => {
-    first_source = point / (stride * targets) * (stride * sources) + point % stride
-    var best: Route? = none
-    for way in leg.ways[point / stride % targets] {
-      var route = routes[first_source + way.source * stride]
-      route.cost.tons_changed += way.tons_changed
-      if best is not some(rival) or route < rival { best = route }
-    }
-
-    best else panic("every level of a leg has a way to it")
-  })
-}
-
-// How far past its limits the ship is at each point, with this grain aboard.
-fn Grid.overshoots(self, grain: Contents) -> List<Int> {
-  var contents = grain, profile = Profile.new(grain)
-  List.filled_by(point_count(@levels), point => {
-    @fill_tanks(point, edit contents)
-    profile.reload(contents)
-    cost.overshoot(profile)
-  })
-}
-
-fn Route.charge(edit self, overshoot: Int) {
-  @cost.overshoot += overshoot
-  if overshoot > 0 { @cost.failed_stages += 1 }
-}
-
-// Adds to each route the cost of ending a stage at its point.
-fn charge_for_limits(edit routes: [Route], grid: Grid, planned: Contents) {
-  for point, overshoot in grid.overshoots(planned) { routes[point].charge(overshoot) }
-}
-
-// Adds to each route the cost of being at its point once the loader has changed holds. That's
-// nothing while every tank is at one of the `idle` levels, which come first in `grid`. Many points
-// have the same load, so each load is worked out just once.
-fn charge_for_hour(edit routes: List<Route>, grid: Grid, idle: Grid, before: Contents) {
-  loads = Grid { levels: grid.levels.map(choices => Set.of(choices).keys()) }
-  positions = List.filled_by(tanks.size, axis => {
-    grid.levels[axis].map(level => loads.levels[axis].find(level) else panic("it's among them"))
-  })
-
-  overshoots = loads.overshoots(before)
-  for point in 0..routes.size {
-    var rest = point, load = 0, stride = 1, is_idle = true
-    for axis, choices in positions {
-      is_idle = is_idle and rest % choices.size < idle.levels[axis].size
-      load += choices[rest % choices.size] * stride
-      stride *= loads.levels[axis].size
-      rest /= choices.size
-    }
-
-    if not is_idle { routes[point].charge(overshoots[load]) }
-  }
-}
-
-// Takes the routes through the hour in which the loader changes holds, and cuts each leg down to
-// what's left of it.
-fn change_holds(
-  edit grid: Grid,
-  edit routes: List<Route>,
-  edit legs: List<Leg>,
-  hours: Hours,
-  before: Contents,
-) {
-  idle = grid
-  for axis, tank in tanks {
-    (first, rest) = legs[axis].split(tank, idle.levels[axis], hours)
-    routes = run_pump(edit grid, routes, axis, first)
-    legs[axis] = rest
-  }
-
-  charge_for_hour(edit routes, grid, idle, before)
-}
 
 // Adds to each route the cost of ending the plan at its point.
 fn charge_for_ballast_left(edit routes: List<Route>, grid: Grid) {
@@ -255,28 +72,38 @@ fn best_on_grid(
 
   var rows = planned.contents_by_row(), trails = List<Trail>()
   var grid = Grid { levels: tanks.map(tank => [planned.start[Int(tank)]]) }
-  var routes: List<Route> = [Route { cost: Cost {}, origin: 0 }]
+  var routes = Routes.new()
   for at, stage in planned.stages {
-    for point in 0..routes.size { routes[point].origin = point }
+    for point in 0..routes.by_point.size { routes.by_point[point].origin = point }
     anchor_row = if anchor is :planned_levels { at + 1 } else { 0 }
     targets = Grid.around(rows[anchor_row], step)
-    var legs = List.filled_by(
+    legs = List.filled_by(
       tanks.size,
-      axis => whole_leg(tanks[axis], grid.levels[axis], targets.levels[axis], stage),
+      axis => Leg.new(tanks[axis], grid.levels[axis], targets.levels[axis], stage),
     )
     if loader.changes_holds(planned.stages.get(at - 1) else previous, stage) {
-      change_holds(edit grid, edit routes, edit legs, stage.hours, rows[at])
+      splits = List.filled_by(
+        tanks.size,
+        axis => legs[axis].split(tanks[axis], grid.levels[axis], stage.hours),
+      )
+      routes.change_holds(splits, rows[at])
+      for axis, split in splits { routes.run_pump(axis, split.ways_from_stops) }
+    } else {
+      for axis, leg in legs { routes.run_pump(axis, leg.ways) }
     }
 
-    for axis, leg in legs { routes = run_pump(edit grid, routes, axis, leg) }
-    charge_for_limits(edit routes, grid, rows[at + 1])
-    trails.push(Trail { grid, origins: routes.map(route => u32(route.origin)) })
+    grid = Grid { levels: legs.map(leg => copy leg.levels) }
+    for point, overshoot in grid.overshoots(rows[at + 1]) {
+      routes.by_point[point].cost.charge(overshoot)
+    }
+
+    trails.push(Trail { grid, origins: routes.by_point.map(route => u32(route.origin)) })
   }
 
-  if is_cargo_exact { charge_for_ballast_left(edit routes, grid) }
+  if is_cargo_exact { charge_for_ballast_left(edit routes.by_point, grid) }
 
   // Follow the best route back to the start.
-  (best, end) = best_end(routes, grid)
+  (best, end) = best_end(routes.by_point, grid)
   var point = end
   for at, trail in reverse trails {
     trail.grid.fill_tanks(point, edit rows[at + 1])

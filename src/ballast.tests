@@ -1,4 +1,5 @@
 import ./practice { exercises }
+import ./ship { Compartment }
 import ./test_helpers/ballast_models {
   best_rank, best_rank_of_pairs, coarse_step, failure_count, flagged, rank_of,
 }

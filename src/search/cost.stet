@@ -1,7 +1,23 @@
 // How the search for ballast tells a better choice from a worse one.
-import ./hull { depth_units_per_cm }
-import ./limits { End, condition_of, max_bending, max_depth_cm }
-import ./profile { Profile }
+import ../hull { depth_units_per_cm }
+import ../limits { End, condition_of, max_bending, max_depth_cm }
+import ../profile { Profile }
+
+// Costs are compared by these fields in order, and less is better.
+pub data Cost {
+  failures: Int = 0,  // at the ends of stages, and after hours of changing holds
+  overshoot: Int = 0,
+  ballast_left: Int = 0,
+  tons_changed: Int = 0,
+}
+
+pub Cost is Ordered
+
+// Adds the cost of one moment at which the ship is judged.
+pub fn Cost.charge(edit self, overshoot_then: Int) {
+  @overshoot += overshoot_then
+  if overshoot_then > 0 { @failures += 1 }
+}
 
 // How far the ship is past its limits, in thousandths of each.
 pub fn overshoot(profile: Profile) -> Int {
