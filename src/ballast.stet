@@ -3,7 +3,7 @@
 // Pumps are slow, so the cure for one stage may have to start several stages earlier. The search
 // therefore looks at the whole plan. It lays a grid over the three tanks' levels, and keeps the
 // best route to each point of that grid, one stage after another. Where the loader changes holds,
-// the routes first pass through a grid of the levels after that hour.
+// the routes first pass through the levels after that hour. Its parts are in search/.
 import ./job { Job, Totals }
 import ./limits
 import ./loader
@@ -12,9 +12,8 @@ import ./pumping {
   grain_fits, has_same_grain_and_hours, is_possible_through, is_sound_ballast, tanks_fit,
 }
 import ./search/cost { Cost }
+import ./search/frontier { Frontier }
 import ./search/grid { Grid }
-import ./search/leg { Leg }
-import ./search/routes { Route, Routes }
 import ./ship { Contents, tanks }
 
 pub const step_tons = 100
@@ -27,36 +26,25 @@ pub type Obstacle =
   // be changed.
   | earlier_ballast_is_impossible(row: Size)
 
-// Adds to each route the cost of ending the plan at its point.
-fn charge_for_ballast_left(edit routes: List<Route>, grid: Grid) {
-  var contents: Contents = ship.no_load
-  for point in 0..routes.size {
-    grid.fill_tanks(point, edit contents)
-    routes[point].cost.ballast_left = job.ballast_in(contents)
-  }
-}
-
-// The least cost, and the point that has it. A tie goes to the least water aft, and then amidships.
-fn best_end(routes: [Route], grid: Grid) -> (Cost, Size) {
-  var best: (Cost, Contents, Size)? = none
-  var contents: Contents = ship.no_load
-  for point, route in routes {
-    grid.fill_tanks(point, edit contents)
-    end = (route.cost, contents, point)
-    if best is not some(rival) or end < rival { best = end }
-  }
-
-  (cost, _, point) = best else panic("the plan, or idle pumps, is a route")
-  (cost, point)
-}
-
-// A stage's grid, and for each of its points, where the best route to it came from.
-data Trail { grid: Grid, origins: List<u32> }
-
 // What a grid's steps are counted from.
 type Anchor = planned_levels | starting_levels
 
 data Candidate { plan: Plan, cost: Cost }
+
+// The plan, with the ballast moves that take its tanks through the levels in these rows.
+fn with_tank_levels(planned: Plan, rows: [Contents]) -> Plan {
+  claim result.start == planned.start and result.stages.size == planned.stages.size
+  claim every at, stage in result.stages { has_same_grain_and_hours(stage, planned.stages[at]) }
+
+  var found = planned
+  for at in 0..found.stages.size {
+    for tank in tanks {
+      found.stages[at].moves[Int(tank)] = rows[at + 1][Int(tank)] - rows[at][Int(tank)]
+    }
+  }
+
+  found
+}
 
 fn best_on_grid(
   planned: Plan,
@@ -70,54 +58,16 @@ fn best_on_grid(
     has_same_grain_and_hours(stage, planned.stages[at])
   }
 
-  var rows = planned.contents_by_row(), trails = List<Trail>()
-  var grid = Grid { levels: tanks.map(tank => [planned.start[Int(tank)]]) }
-  var routes = Routes.new()
+  var rows = planned.contents_by_row(), frontier = Frontier.new(planned.start)
   for at, stage in planned.stages {
-    for point in 0..routes.by_point.size { routes.by_point[point].origin = point }
+    changes_holds = loader.changes_holds(planned.stages.get(at - 1) else previous, stage)
     anchor_row = if anchor is :planned_levels { at + 1 } else { 0 }
-    targets = Grid.around(rows[anchor_row], step)
-    legs = List.filled_by(
-      tanks.size,
-      axis => Leg.new(tanks[axis], grid.levels[axis], targets.levels[axis], stage),
-    )
-    if loader.changes_holds(planned.stages.get(at - 1) else previous, stage) {
-      splits = List.filled_by(
-        tanks.size,
-        axis => legs[axis].split(tanks[axis], grid.levels[axis], stage.hours),
-      )
-      routes.change_holds(splits, rows[at])
-      for axis, split in splits { routes.run_pump(axis, split.ways_from_stops) }
-    } else {
-      for axis, leg in legs { routes.run_pump(axis, leg.ways) }
-    }
-
-    grid = Grid { levels: legs.map(leg => copy leg.levels) }
-    for point, overshoot in grid.overshoots(rows[at + 1]) {
-      routes.by_point[point].cost.charge(overshoot)
-    }
-
-    trails.push(Trail { grid, origins: routes.by_point.map(route => u32(route.origin)) })
+    frontier.advance(stage, changes_holds, rows[at], Grid.around(rows[anchor_row], step))
   }
 
-  if is_cargo_exact { charge_for_ballast_left(edit routes.by_point, grid) }
-
-  // Follow the best route back to the start.
-  (best, end) = best_end(routes.by_point, grid)
-  var point = end
-  for at, trail in reverse trails {
-    trail.grid.fill_tanks(point, edit rows[at + 1])
-    point = trail.origins[point]
-  }
-
-  var found = planned
-  for at in 0..found.stages.size {
-    for tank in tanks {
-      found.stages[at].moves[Int(tank)] = rows[at + 1][Int(tank)] - rows[at][Int(tank)]
-    }
-  }
-
-  Candidate { plan: found, cost: best }
+  (cost, end) = frontier.best_end(counts_ballast_left: is_cargo_exact)
+  frontier.trace_back(end, edit rows)
+  Candidate { plan: with_tank_levels(planned, rows), cost }
 }
 
 // Steps from the planned levels keep the trainee's odd tons, but only steps from the starting

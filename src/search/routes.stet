@@ -17,6 +17,10 @@ pub fn Routes.new() -> Routes {
   Routes { shape: Shape { sizes: [1; tank_count] }, by_point: [Route { cost: Cost {}, origin: 0 }] }
 }
 
+pub fn Routes.begin_stage(edit self) {
+  for point in 0..@by_point.size { @by_point[point].origin = point }
+}
+
 // Extends each route by running one tank's pump, given the ways to each of its next choices. Each
 // pump is independent of the others, so doing this for each tank in turn tries every combination of
 // them.
@@ -61,4 +65,9 @@ pub fn Routes.change_holds(edit self, legs: [SplitLeg], grain: Contents) {
       @by_point[point].cost.charge(overshoots[load_shape.point_at(load)])
     }
   }
+}
+
+// Adds to each route the cost of ending a stage at its point.
+pub fn Routes.charge_for_limits(edit self, overshoots: [Int]) {
+  for point, overshoot in overshoots { @by_point[point].cost.charge(overshoot) }
 }
