@@ -1,5 +1,5 @@
 // The line about the job.
-import ../test_helpers/keyboard { down, end, home, left, right, up }
+import ../test_helpers/keyboard { down, end, escape, home, left, right, up }
 import ../test_helpers/screens { app_after, hours_after, screen_after }
 import ../test_helpers/typed_plans { pouring, ready_in_full, timed_part_cargo }
 import ../view { printout }
@@ -51,4 +51,14 @@ test "the shortest hours may be too few for the ballast that an order of holds n
   expect screen_after(four_hours_each).contains("Your own plan FAILS at stage 2 Cargo")
   expect screen_after("{four_hours_each}{down}5\rb\r")
     .contains("plan PASSES Cargo 30000 of 30000 t, ballast 0 t, time 21 of 19 h: NOT READY")
+}
+
+test "the steps in README.md lead from the opening plan to one that's ready to sail" {
+  asked = "{down}b"
+  expect screen_after(asked).contains("Proposal FAILS at stage 4 ")
+
+  reordered = "{asked}{escape}nb\r"
+  expect screen_after(reordered)
+    .contains("PASSES Cargo 30000 of 30000 t, ballast 0 t, time 30 of 19 h: NOT READY")
+  expect screen_after("{reordered}utb\r").contains("poor ballast PASSES {ready_in_full}")
 }
